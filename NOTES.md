@@ -1,0 +1,19 @@
+# Notes
+
+## Open questions
+- **What is a departure?** SPEC.md names boardings, berthings and departures, and asks who is aboard.
+  Here a departure is the *pilot* leaving the ship, and a berthing leaves the pilot aboard. If the
+  owner means the *ship* leaving its berth, the log needs a fourth kind for the pilot's leaving.
+- **How is a retry known from a new movement?** By an id that whoever records it has to give, such
+  as the number of the pilot's slip. The program never makes one up, since a person who repeated
+  the command would get another, and the movement would appear twice.
+
+## Rules that must always hold
+1. A movement that was confirmed is never lost, whoever is killed and even if the power fails.
+2. A movement that I retry appears only once.
+3. A record that's still being written is never called abandoned, and one that was abandoned is
+   never waited for or shown as a movement.
+4. Nothing that I type in a remark can pass for a record.
+5. Damage is reported with its position, and every good record after it can still be read.
+6. The dispatcher sees each pilot aboard the ship that the log last put them on, and no other.
+7. A stalled program can't leave me waiting without an answer, and no reader can hold me up.
