@@ -1,0 +1,82 @@
+import io
+import system { FakeDisk }
+import ./frame
+import ./pieces
+import ./samples { sample, with_forged_remark }
+
+with Fs, Disk, FileInfo, FileControl = FakeDisk.new()
+
+fn opened(log: [u8]) -> io.File {
+  Fs.files["log"] = copy log
+  io.open("log")
+}
+
+fn entries_in(log: [u8]) -> List<Entry> {
+  var entries = List<Entry>()
+  each_entry(opened(log), 0, log.size, entry => entries.push(entry))
+  entries
+}
+
+fn ids_in(log: [u8]) -> List<Text> {
+  entries_in(log).filter_map(entry => {
+    if entry.finding is :record(record) { some(copy record.movement.id) } else { none }
+  })
+}
+
+type Writer = finishes | killed_after(u16)
+
+test "the log reads as what its writers did, whatever their remarks hold" (writers: List<Writer>) {
+  var log = List<u8>(), expected = List<Entry>()
+  for number, writer in writers {
+    record = with_forged_remark("m{number}")
+    var bytes = record.framed(), finding = Finding.record(record)
+    if writer is :killed_after(count) {
+      bytes.truncate(1 + Int(count) % (bytes.size - 1))
+      finding = :fragment
+    }
+
+    expected.push(Entry { position: log.size, size: bytes.size, finding })
+    log.extend(bytes)
+  }
+
+  expect entries_in(log) == expected
+}
+
+test "a changed byte costs only its own record, and is reported where it is" {
+  middle = with_forged_remark("b").framed()
+  before = sample("a").framed()
+  var log = concat([before, middle, sample("c").framed()])
+  at = before.size + each(0..middle.size)
+  byte = each(frame.start_mark, frame.end_mark, 0)
+  if log[at] == byte { return }
+  log[at] = byte
+
+  expect ids_in(log) == ["a", "c"]
+  expect entries_in(log).any(entry => {
+    entry.finding is not :record(_) and entry.position <= at < entry.position + entry.size
+  })
+}
+
+test "any bytes between two records hide neither" (junk: List<u8>) {
+  expect ids_in(concat([junk, sample("a").framed(), junk, sample("b").framed(), junk]))
+    == ["a", "b"]
+}
+
+test "a run of damage is one entry, and a frame that holds no movement is part of it" {
+  log = concat(["one\ntwo\n", frame.encode("\{\}"), "\0\0"])
+  expect entries_in(log) == [Entry { position: 0, size: log.size, finding: :damage }]
+}
+
+type Byte = start_mark | end_mark | other
+type Window = Int where 1 <= it <= 9
+
+test "the size of the window doesn't change the pieces" (bytes: List<Byte>, window: Window) {
+  log = bytes.map(byte => [frame.start_mark, frame.end_mark, 'x'][Int(byte)])
+  var cuts: List<Size> = [0]
+  each_piece(opened(log), 0, log.size, window, (position, piece) => {
+    expect position == cuts.last() and piece == log[position..position + piece.size]
+    cuts.push(position + piece.size)
+  })
+
+  expect cuts == pieces.boundaries(log)
+}
