@@ -1,12 +1,18 @@
 // The command line, and what each command prints. README.md lists the exit codes.
 import cli
 import io
+import json
 import ./movements { Id, Kind, Movement, Name }
+import ./reader
+import ./report { Tally }
+import ./scan { Entry }
 import ./writer
 
 // Keeps the harbor's movements in one file, which many programs add to and follow at once.
 type Command =
-  | add(log: cli.File, Add)  // record a movement, and confirm it once it's on the disk
+  | add(log: cli.File, Add)       // record a movement, and confirm it once it's on the disk
+  | list(log: cli.File, Listing)  // print every movement
+  | check(log: cli.File)          // print the position of every fragment and all damage
 
 data Add {
   kind: Kind,  // boarding, berthing or departure
@@ -16,6 +22,10 @@ data Add {
   place: Text = "",  // the berth or the boarding ground
   remark: Text = "",
   wait: Duration = 10s,  // how long to wait for other writers
+}
+
+data Listing {
+  json: Bool,  // print each as a line of JSON, with its text exactly as it was given
 }
 
 Command is cli.Cli
@@ -28,6 +38,8 @@ Add is cli.Cli {
 }
 
 const success: u8 = 0
+const damage_found: u8 = 1
+const failed: u8 = 2
 const not_confirmed: u8 = 3
 
 fn add(log: Path, options: Add) -> u8 {
@@ -42,9 +54,42 @@ fn add(log: Path, options: Add) -> u8 {
   success
 }
 
-fn main() -> u8 {
-  command = cli.read<Command>("harborlog") catch e { return cli.report(e) }
+fn list(log: Path, as_json: Bool) -> u8 {
+  var exit_code = success
+  reader.read_all(log, entry => match entry.finding {
+    :record(record) => Console.print(if as_json { json.encode(record) } else { report.line(entry) })
+    :fragment => {}
+    :damage => exit_code = warn_of_damage(entry)
+  })
+
+  exit_code
+}
+
+fn warn_of_damage(entry: Entry) -> u8 {
+  io.print_error("harborlog: {report.line(entry)}")
+  damage_found
+}
+
+fn check(log: Path) -> u8 {
+  var tally = Tally {}
+  reader.read_all(log, entry => {
+    tally.count(entry)
+    if entry.finding is not :record(_) { Console.print(report.line(entry)) }
+  })
+
+  Console.print(tally.summary())
+  if tally.damaged > 0 { damage_found } else { success }
+}
+
+fn run(command: Command) -> u8 {
   match command {
     :add(log, options) => add(log.path(), options)
+    :list(log, options) => list(log.path(), options.json)
+    :check(log) => check(log.path())
   }
+}
+
+fn main() -> u8 {
+  command = cli.read<Command>("harborlog") catch e { return cli.report(e) }
+  run(command) catch e { io.report(failed, "harborlog: {e}") }
 }

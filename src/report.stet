@@ -1,0 +1,54 @@
+// The words in which the readers show what they find. Whatever a user typed goes through `safe`,
+// so that it can't start a line of its own or control the terminal.
+import printf
+import time
+import ./movements { Record }
+import ./scan { Entry }
+
+fn safe(text: Str) -> Text { printf.replace_control_chars(text) }
+
+fn to_the_second(moment: Moment) -> Text { time.Timestamp.of(moment).format_fixed(0) }
+
+fn span(position: Size, size: Size) -> Text {
+  "at byte {position} ({size.with_noun("byte", "bytes")})"
+}
+
+// A record's line has seven fields, with tabs between them.
+pub fn line(entry: Entry) -> Text {
+  match entry.finding {
+    :record(record) => fields(record).join("\t")
+    :fragment => "fragment {span(entry.position, entry.size)}: its writer never finished"
+    :damage => "DAMAGE {span(entry.position, entry.size)}: not a readable record"
+  }
+}
+
+fn fields(record: Record) -> List<Text> {
+  movement = record.movement
+  [
+    to_the_second(record.recorded),
+    safe(movement.id),
+    movement.kind.name,
+    safe(movement.pilot),
+    safe(movement.ship),
+    safe(movement.place),
+    safe(movement.remark),
+  ]
+}
+
+pub data Tally { movements: Size = 0, fragments: Size = 0, damaged: Size = 0 }
+
+pub fn Tally.count(edit self, entry: Entry) {
+  match entry.finding {
+    :record(_) => @movements += 1
+    :fragment => @fragments += 1
+    :damage => @damaged += 1
+  }
+}
+
+pub fn Tally.summary(self) -> Text {
+  [
+    @movements.with_noun("movement", "movements"),
+    @fragments.with_noun("fragment", "fragments"),
+    @damaged.with_noun("damaged stretch", "damaged stretches"),
+  ].join(", ")
+}
