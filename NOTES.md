@@ -7,6 +7,9 @@
 - **How is a retry known from a new movement?** By an id that whoever records it has to give, such
   as the number of the pilot's slip. The program never makes one up, since a person who repeated
   the command would get another, and the movement would appear twice.
+- **Does "append-only" allow a writer to take back its own unconfirmed record?** It does so here,
+  only when the disk refuses the write or the flush. Otherwise a retry would confirm bytes that
+  aren't on the disk. If the disk refuses that too, rule 1 can break (README.md, Limits).
 
 ## Rules that must always hold
 1. A movement that was confirmed is never lost, whoever is killed and even if the power fails.

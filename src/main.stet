@@ -41,16 +41,25 @@ const success: u8 = 0
 const damage_found: u8 = 1
 const failed: u8 = 2
 const not_confirmed: u8 = 3
+const id_taken: u8 = 4
 
 fn add(log: Path, options: Add) -> u8 {
   Add { kind, id, pilot, ship, place, remark, wait } = options
   movement = Movement { id, kind, pilot, ship, place, remark }
-  position = writer.record(log, movement, wait) catch e {
-    return io.report(not_confirmed, "harborlog: not confirmed: {e}. Retry with the same id")
+  receipt = writer.record(log, movement, wait) catch e {
+    return match e {
+      writer.IdTaken(taken) => io.report(
+        id_taken,
+        "harborlog: not recorded: a different movement at byte {taken.position} has the id {id}",
+      )
+      io.Error(cause) =>
+        io.report(not_confirmed, "harborlog: not confirmed: {cause}. Retry with the same id")
+    }
   }
 
   // The turn is over, so a terminal that has stopped taking output holds up no other writer.
-  Console.print("confirmed {id} at byte {position}")
+  note = if receipt.was_there { " (already recorded)" } else { "" }
+  Console.print("confirmed {id} at byte {receipt.position}{note}")
   success
 }
 

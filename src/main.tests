@@ -1,5 +1,10 @@
 // These tests run the real main on a simulated machine.
-import server/scenarios { CommandResult, read_file, run_command, set_disk_fault, write_file }
+import sim
+import tasks
+import server/scenarios {
+  CommandResult, check_concurrent, main_host, power_loss, read_file, run_command, set_disk_fault,
+  write_file,
+}
 import ./movements
 import ./samples { sample, with_forged_remark }
 
@@ -94,5 +99,117 @@ test "a missing log isn't taken for an empty one" with scenarios {
   at_station(() => {
     expect run_command(each("list log", "check log"))
       == CommandResult { exit_code: 2, stderr: "harborlog: \"log\": no such file or folder\n" }
+  })
+}
+
+test "a retry is confirmed, and adds nothing" with scenarios {
+  at_station(() => {
+    // JSON has to escape the second id.
+    id = each("a1", `a"é`)
+    write_file("log", concat([sample("a10").framed(), sample(id).framed(), sample("b").framed()]))
+    before = read_file("log")
+    expect run_command(boarding("'{id}'"))
+      == CommandResult { stdout: "confirmed {id} at byte 152 (already recorded)\n" }
+    expect read_file("log") == before
+  })
+}
+
+test "an id can't be used for a different movement" with scenarios {
+  at_station(() => {
+    _ = run_command(boarding("a1"))
+    before = read_file("log")
+    change = each("--pilot Bo", "--ship Tern", "--place B4", "--remark late")
+    expect run_command("{boarding("a1")} {change}") == CommandResult {
+      exit_code: 4,
+      stderr: "harborlog: not recorded: a different movement at byte 0 has the id a1\n",
+    }
+
+    expect read_file("log") == before
+  })
+}
+
+test "an id in a fragment, a remark or a name isn't taken for a record of it" with scenarios {
+  at_station(() => {
+    torn = sample("forged").framed()
+    write_file("log", concat([
+      with_forged_remark("a").framed(),
+      sample("b", ship: "forged").framed(),
+      torn[..torn.size - 1],
+    ]))
+    expect run_command(boarding("forged")).exit_code == 0
+    expect ids_listed() == ["a", "b", "forged"]
+  })
+}
+
+test "two writers at once act as if one ran after the other" with scenarios {
+  at_station(() => {
+    second = each(boarding("a1"), boarding("a2"), "{boarding("a1")} --ship Tern")
+    check_concurrent(boarding("a1"), second, reads: ["list log"], busy: ["busy"])
+  })
+}
+
+// Runs three writers at once, two of them with the same movement, and then retries those that got
+// no confirmation.
+fn write_and_retry(except: sim.FaultKind) {
+  expect run_command(boarding("old")).exit_code == 0
+  ids: [Str] = ["a1", "a1", "a2"]
+  results = simulate(except: [except], () => tasks.map(ids, id => run_command(boarding(id))))
+
+  listed = ids_listed()
+  for i, result in results {
+    if result.stdout.starts_with("confirmed") { expect listed.has(ids[i]) }
+  }
+
+  for i, result in results {
+    if result.exit_code != 0 { expect run_command(boarding(ids[i])).exit_code == 0 }
+  }
+}
+
+// Disk errors and power cuts are only tried together one error at a time, further down. If a flush
+// fails and its bytes can't be taken back either, they read as if they were on the disk, and no
+// later run can tell that a power cut would lose them.
+test "kills and power cuts lose nothing confirmed, and no retry appears twice" with scenarios {
+  at_station(() => {
+    write_and_retry(except: :error)
+    power_loss()
+    expect ids_listed().sorted() == ["a1", "a2", "old"]
+  })
+}
+
+test "kills and disk errors lose nothing confirmed, and no retry appears twice" with scenarios {
+  at_station(() => {
+    write_and_retry(except: :power_loss)
+    expect ids_listed().sorted() == ["a1", "a2", "old"]
+  })
+}
+
+test "the first movement of a new log outlasts a kill and a power cut" with scenarios {
+  at_station(() => {
+    first = simulate(except: [:error], () => run_command(boarding("a1")))
+    if first.exit_code != 0 { expect run_command(boarding("a1")).exit_code == 0 }
+    power_loss()
+    expect ids_listed() == ["a1"]
+  })
+}
+
+test "after one failed write or flush, the retry outlasts a power cut" with scenarios {
+  at_station(() => {
+    changes_that_work = each(0..8)
+    main_host().edit_disk(disk => disk.failing_changes = [changes_that_work])
+    first = run_command(boarding("a1"))
+    main_host().edit_disk(disk => disk.failing_changes = [])
+    if changes_that_work == 7 { expect first.exit_code == 0 }  // So no change was left out.
+
+    if first.exit_code != 0 { expect run_command(boarding("a1")).exit_code == 0 }
+    power_loss()
+    expect ids_listed() == ["a1"]
+  })
+}
+
+test "a record whose flush failed is taken back" with scenarios {
+  at_station(() => {
+    main_host().edit_disk(disk => disk.failing_syncs = 1)
+    expect run_command(boarding("a1")).exit_code == 3
+    expect read_file("log") == ""
   })
 }
