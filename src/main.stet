@@ -22,6 +22,7 @@ data Add {
   place: Text = "",  // the berth or the boarding ground
   remark: Text = "",
   wait: Duration = 10s,  // how long to wait for other writers
+  dribble: Duration?,    // for drills: write in parts, and pause this long after each
 }
 
 data Listing {
@@ -44,9 +45,9 @@ const not_confirmed: u8 = 3
 const id_taken: u8 = 4
 
 fn add(log: Path, options: Add) -> u8 {
-  Add { kind, id, pilot, ship, place, remark, wait } = options
+  Add { kind, id, pilot, ship, place, remark, wait, dribble } = options
   movement = Movement { id, kind, pilot, ship, place, remark }
-  receipt = writer.record(log, movement, wait) catch e {
+  receipt = writer.record(log, movement, wait, dribble) catch e {
     return match e {
       writer.IdTaken(taken) => io.report(
         id_taken,
@@ -65,7 +66,7 @@ fn add(log: Path, options: Add) -> u8 {
 
 fn list(log: Path, as_json: Bool) -> u8 {
   var exit_code = success
-  reader.read_all(log, entry => match entry.finding {
+  _ = reader.read_all(log, entry => match entry.finding {
     :record(record) => Console.print(if as_json { json.encode(record) } else { report.line(entry) })
     :fragment => {}
     :damage => exit_code = warn_of_damage(entry)
@@ -81,11 +82,12 @@ fn warn_of_damage(entry: Entry) -> u8 {
 
 fn check(log: Path) -> u8 {
   var tally = Tally {}
-  reader.read_all(log, entry => {
+  extent = reader.read_all(log, entry => {
     tally.count(entry)
     if entry.finding is not :record(_) { Console.print(report.line(entry)) }
   })
 
+  if report.unfinished(extent) is some(line) { Console.print(line) }
   Console.print(tally.summary())
   if tally.damaged > 0 { damage_found } else { success }
 }

@@ -3,7 +3,7 @@ import sim
 import tasks
 import server/scenarios {
   CommandResult, check_concurrent, main_host, power_loss, read_file, run_command, set_disk_fault,
-  write_file,
+  start_command, wait, HostProcess, write_file,
 }
 import ./movements
 import ./samples { sample, with_forged_remark }
@@ -211,5 +211,60 @@ test "a record whose flush failed is taken back" with scenarios {
     main_host().edit_disk(disk => disk.failing_syncs = 1)
     expect run_command(boarding("a1")).exit_code == 3
     expect read_file("log") == ""
+  })
+}
+
+// Starts a writer that stops for an hour partway through its record.
+fn start_slow_writer(id: Str) -> HostProcess {
+  process = start_command("{boarding(id)} --dribble 1h")
+  wait(1s)
+  process
+}
+
+test "a record is being written for as long as its writer lives, and no longer" with scenarios {
+  at_station(() => {
+    write_file("log", sample("a").framed())
+    slow = start_slow_writer("b")
+    wait(50m)
+    expect run_command("check log").stdout
+      == "a record is being written at byte 150\n1 movement, 0 fragments, 0 damaged stretches\n"
+
+    slow.signal(:kill)
+    _ = slow.wait_for_exit(1s)
+    checked = run_command("check log").stdout
+    expect checked.starts_with("fragment at byte 150 ") and not checked.contains("being written")
+  })
+}
+
+test "a fragment stays abandoned while the next writer is at work" with scenarios {
+  at_station(() => {
+    write_file("log", sample("a").framed()[..30])
+    _ = start_slow_writer("b")
+    expect run_command("check log").stdout.lines() == [
+      "fragment at byte 0 (30 bytes): its writer never finished",
+      "a record is being written at byte 30",
+      "0 movements, 1 fragment, 0 damaged stretches",
+    ]
+  })
+}
+
+test "a record isn't listed until its flush is over" with scenarios {
+  at_station(() => {
+    set_disk_fault(:slow(5s))
+    process = start_command(boarding("a1"))
+    expect scenarios.becomes_true(1m, () => (read_file("log") else "").ends_with("\n"))
+    expect ids_listed().is_empty()
+    expect process.wait_for_exit(5m) == 0
+    expect ids_listed() == ["a1"]
+  })
+}
+
+test "however they interleave, a reader takes no live writer's record for wreckage" with scenarios {
+  at_station(() => {
+    write_file("log", "")
+    commands: [Text] = ["{boarding("a1")} --dribble 0s", "check log", boarding("a2"), "check log"]
+    results = simulate(only: [], () => tasks.map(commands, command => run_command(command)))
+    expect results[1].stdout.ends_with(" 0 fragments, 0 damaged stretches\n")
+    expect results[3].stdout.ends_with(" 0 fragments, 0 damaged stretches\n")
   })
 }

@@ -1,8 +1,12 @@
 // Reads the log while writers add to it.
 import io
+import ./in_flight { Extent }
 import ./scan { Entry }
 
-pub fn read_all<E>(path: Path, visit: fn(Entry) fails E | io.Error) {
+// Visits all that's settled. A record that's still being written is left out.
+pub fn read_all<E>(path: Path, visit: fn(Entry) fails E | io.Error) -> Extent {
   file = io.open(path)
-  scan.each_entry(file, 0, file.size(), visit)
+  extent = in_flight.extent(file, 0)
+  scan.each_entry(file, 0, extent.settled, visit)
+  extent
 }

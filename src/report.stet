@@ -2,6 +2,7 @@
 // so that it can't start a line of its own or control the terminal.
 import printf
 import time
+import ./in_flight { Extent }
 import ./movements { Record }
 import ./scan { Entry }
 
@@ -33,6 +34,11 @@ fn fields(record: Record) -> List<Text> {
     safe(movement.place),
     safe(movement.remark),
   ]
+}
+
+pub fn unfinished(extent: Extent) -> Text? {
+  if extent.settled == extent.size { return none }
+  "a record is being written at byte {extent.settled}"
 }
 
 pub data Tally { movements: Size = 0, fragments: Size = 0, damaged: Size = 0 }

@@ -2,6 +2,8 @@
 // releases when its holder dies. A writer never repairs or removes what an earlier one left.
 import io
 import json
+import tasks
+import ./in_flight
 import ./movements { Movement, Record }
 import ./scan
 
@@ -11,7 +13,7 @@ pub data Receipt { position: Size, was_there: Bool }
 pub data IdTaken { position: Size }
 
 // Returns once the movement is on the disk, whether this call put it there or an earlier one did.
-pub fn record(path: Path, movement: Movement, wait: Duration) -> Receipt {
+pub fn record(path: Path, movement: Movement, wait: Duration, dribble: Duration?) -> Receipt {
   // It succeeds only after a flush, and writes nothing after that flush.
   claim if succeeds { io.Appender.sync returned _ }
   claim before io.Appender.add(_, _) { not io.Appender.sync called }
@@ -20,9 +22,13 @@ pub fn record(path: Path, movement: Movement, wait: Duration) -> Receipt {
   claim io.open_appender.calls.size <= 1
   claim before io.Appender.add(_, _) { find(id: movement.id) returned none }
 
+  // Readers can tell that it's alive before they can see its first byte.
+  claim before io.Appender.add(_, _) { in_flight.mark returned _ }
+
   // If it didn't write the movement, it found that very one.
   claim if succeeds {
     io.Appender.add returned _
+      or add_slowly returned _
       or any find(_, _, _) returned some(found) { found.movement == movement }
   }
 
@@ -34,12 +40,29 @@ pub fn record(path: Path, movement: Movement, wait: Duration) -> Receipt {
   if earlier is some(found) {
     if found.movement != movement { fail IdTaken { position } }
   } else {
-    turn.add(Record { recorded: Clock.now(), movement }.framed())
+    in_flight.mark(turn.file, position)
+    bytes = Record { recorded: Clock.now(), movement }.framed()
+    if dribble is some(pause) { add_slowly(edit turn, bytes, pause) } else { turn.add(bytes) }
   }
 
   // A retry flushes too, since the first writer may have been killed before its own flush.
   turn.sync()
   Receipt { position, was_there: earlier is not none }
+}
+
+// One small write is over too soon for a kill to land in it, so a drill has its writers do this.
+fn add_slowly(edit turn: io.Appender, bytes: [u8], pause: Duration) {
+  claim if succeeds { turn.added == old turn.added + bytes }
+
+  var written: Size = 0
+  while written < bytes.size {
+    invariant written <= bytes.size and turn.added == old turn.added + bytes[..written]
+
+    end = min(bytes.size, written + 1 + Random.below(bytes.size / 2 + 1))
+    turn.add(bytes[written..end])
+    written = end
+    if tasks.sleep(pause) is not :woke { fail turn.file.error(:canceled) }
+  }
 }
 
 data Found { position: Size, movement: Movement }
