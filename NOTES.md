@@ -20,3 +20,6 @@
 5. Damage is reported with its position, and every good record after it can still be read.
 6. The dispatcher sees each pilot aboard the ship that the log last put them on, and no other.
 7. A stalled program can't leave me waiting without an answer, and no reader can hold me up.
+
+## Other rules that a user would notice
+- `add` ignores Ctrl-Z, so that nobody suspends it by accident while it has the lock.

@@ -2,6 +2,8 @@
 import cli
 import io
 import json
+import sockets
+import ./lock_holder
 import ./movements { Id, Kind, Movement, Name }
 import ./reader
 import ./report { Tally }
@@ -47,14 +49,18 @@ const id_taken: u8 = 4
 fn add(log: Path, options: Add) -> u8 {
   Add { kind, id, pilot, ship, place, remark, wait, dribble } = options
   movement = Movement { id, kind, pilot, ship, place, remark }
-  receipt = writer.record(log, movement, wait, dribble) catch e {
+
+  // Ctrl-Z is ignored, since it would suspend this writer with the lock in its hands.
+  receipt = sockets.receive_signals(
+    [:tstp],
+    _ => writer.record(log, movement, wait, dribble),
+  ) catch e {
     return match e {
       writer.IdTaken(taken) => io.report(
         id_taken,
         "harborlog: not recorded: a different movement at byte {taken.position} has the id {id}",
       )
-      io.Error(cause) =>
-        io.report(not_confirmed, "harborlog: not confirmed: {cause}. Retry with the same id")
+      io.Error(cause) => report_unconfirmed(log, cause)
     }
   }
 
@@ -62,6 +68,15 @@ fn add(log: Path, options: Add) -> u8 {
   note = if receipt.was_there { " (already recorded)" } else { "" }
   Console.print("confirmed {id} at byte {receipt.position}{note}")
   success
+}
+
+fn report_unconfirmed(log: Path, cause: io.Error) -> u8 {
+  io.print_error("harborlog: not confirmed: {cause}. Retry with the same id.")
+  if cause.reason is :busy and lock_holder.process_id(log) is some(holder) {
+    io.print_error("harborlog: process {holder} has the lock. If it's stuck, it's safe to kill.")
+  }
+
+  not_confirmed
 }
 
 fn list(log: Path, as_json: Bool) -> u8 {

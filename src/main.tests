@@ -268,3 +268,23 @@ test "however they interleave, a reader takes no live writer's record for wrecka
     expect results[3].stdout.ends_with(" 0 fragments, 0 damaged stretches\n")
   })
 }
+
+test "behind a stalled writer, another gives up in time, and gets in once that's killed"
+    with scenarios {
+  at_station(() => {
+    stalled = start_slow_writer("a1")
+    before = read_file("log")
+    next = start_command(boarding("a2"))
+    expect next.wait_for_exit(9s) is none
+    expect next.wait_for_exit(2s) == 3
+    expect next.stdout() == "" and read_file("log") == before
+    expect next.stderr()
+      == "harborlog: not confirmed: \"log\": it's busy. Retry with the same id.\n"
+
+    patient = start_command("{boarding("a2")} --wait 5m")
+    wait(1m)
+    stalled.signal(:kill)
+    expect patient.wait_for_exit(1s) == 0
+    expect ids_listed() == ["a2"]
+  })
+}
