@@ -23,3 +23,9 @@
 
 ## Other rules that a user would notice
 - `add` ignores Ctrl-Z, so that nobody suspends it by accident while it has the lock.
+- The order of the log decides who is aboard, and not the times in it. A movement that's first
+  written by a late retry counts as happening then.
+- No movement is refused for what the board says. A boarding or a berthing puts the pilot on that
+  ship and off any other, and a departure from a ship that they aren't on changes nothing.
+- On the board, names match whatever their case and the spaces around them. A retry has to match
+  exactly.

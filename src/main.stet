@@ -3,6 +3,7 @@ import cli
 import io
 import json
 import sockets
+import ./board { Board }
 import ./lock_holder
 import ./movements { Id, Kind, Movement, Name }
 import ./reader
@@ -14,6 +15,7 @@ import ./writer
 type Command =
   | add(log: cli.File, Add)       // record a movement, and confirm it once it's on the disk
   | list(log: cli.File, Listing)  // print every movement
+  | aboard(log: cli.File)         // print which pilot is aboard which ship
   | check(log: cli.File)          // print the position of every fragment and all damage
 
 data Add {
@@ -90,6 +92,18 @@ fn list(log: Path, as_json: Bool) -> u8 {
   exit_code
 }
 
+fn aboard(log: Path) -> u8 {
+  var pilots = Board.new(), exit_code = success
+  _ = reader.read_all(log, entry => match entry.finding {
+    :record(record) => pilots.apply(record)
+    :fragment => {}
+    :damage => exit_code = warn_of_damage(entry)
+  })
+
+  for line in report.board_lines(pilots) { Console.print(line) }
+  exit_code
+}
+
 fn warn_of_damage(entry: Entry) -> u8 {
   io.print_error("harborlog: {report.line(entry)}")
   damage_found
@@ -111,6 +125,7 @@ fn run(command: Command) -> u8 {
   match command {
     :add(log, options) => add(log.path(), options)
     :list(log, options) => list(log.path(), options.json)
+    :aboard(log) => aboard(log.path())
     :check(log) => check(log.path())
   }
 }

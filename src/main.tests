@@ -97,7 +97,7 @@ test "a remark stays on its own line, and JSON gives it back exactly" with scena
 
 test "a missing log isn't taken for an empty one" with scenarios {
   at_station(() => {
-    expect run_command(each("list log", "check log"))
+    expect run_command(each("list log", "check log", "aboard log"))
       == CommandResult { exit_code: 2, stderr: "harborlog: \"log\": no such file or folder\n" }
   })
 }
@@ -286,5 +286,30 @@ test "behind a stalled writer, another gives up in time, and gets in once that's
     stalled.signal(:kill)
     expect patient.wait_for_exit(1s) == 0
     expect ids_listed() == ["a2"]
+  })
+}
+
+test "aboard shows who is on which ship, even past damage" with scenarios {
+  at_station(() => {
+    write_file("log", "")
+    expect run_command("aboard log") == CommandResult { stdout: "No pilot is aboard.\n" }
+
+    write_file("log", concat([
+      sample("1", :boarding, "Cy", "Tern").framed(),
+      sample("2", :boarding, "Bo", "Skua").framed(),
+      "junk",
+      sample("3", :berthing, "Ann", "Nordic Star").framed(),
+      sample("4", :departure, "Cy", "Tern").framed(),
+    ]))
+    expect run_command("aboard log") == CommandResult {
+      exit_code: 1,
+      stdout: """
+        PILOT  ABOARD       LATEST    PLACE  RECORDED
+        Ann    Nordic Star  berthing         1970-01-01T00:00:00Z
+        Bo     Skua         boarding         1970-01-01T00:00:00Z
+
+        """,
+      stderr: "harborlog: DAMAGE at byte 298 (4 bytes): not a readable record\n",
+    }
   })
 }

@@ -2,6 +2,8 @@
 // so that it can't start a line of its own or control the terminal.
 import printf
 import time
+import unicode
+import ./board { Board }
 import ./in_flight { Extent }
 import ./movements { Record }
 import ./scan { Entry }
@@ -34,6 +36,23 @@ fn fields(record: Record) -> List<Text> {
     safe(movement.place),
     safe(movement.remark),
   ]
+}
+
+pub fn board_lines(pilots: Board) -> List<Text> {
+  var rows: List<List<Text>> = [["PILOT", "ABOARD", "LATEST", "PLACE", "RECORDED"]]
+  for record in pilots.rows() {
+    movement = record.movement
+    rows.push([
+      safe(movement.pilot),
+      safe(movement.ship),
+      movement.kind.name,
+      safe(movement.place),
+      to_the_second(record.recorded),
+    ])
+  }
+
+  if rows.size == 1 { return ["No pilot is aboard."] }
+  unicode.format_table(rows, []).lines().map(row => copy row)
 }
 
 pub fn unfinished(extent: Extent) -> Text? {
