@@ -10,3 +10,50 @@ pub fn read_all<E>(path: Path, visit: fn(Entry) fails E | io.Error) -> Extent {
   scan.each_entry(file, 0, extent.settled, visit)
   extent
 }
+
+// Reads the log a little at a time as it grows.
+pub type Follower { bookmark: Bookmark? }
+
+// `tail` is the last bytes before `position`. They show whether the log has been written over, as
+// by a restore from a backup.
+data Bookmark { stat: io.Stat, position: Size, tail: List<u8> }
+
+const tail_size = 4096
+
+pub type Event =
+  | from_the_start  // Forget any earlier entries.
+  | entry(Entry)
+
+pub fn Follower.new() -> Follower { Follower { bookmark: none } }
+
+// Visits what has been settled since the last call. The log is opened by its name each time, in
+// case it has been replaced.
+pub fn Follower.catch_up<E>(edit self, path: Path, visit: fn(Event) fails E | io.Error) -> Extent {
+  file = io.open(path)
+  stat = file.stat()
+
+  // The bookmark is put back only at the end. So after a failure partway, the next call starts
+  // again, and doesn't pass an entry twice.
+  var start: Size = 0
+  if @bookmark.take() is some(bookmark) and bookmark.still_stands(file, stat) {
+    start = bookmark.position
+  } else {
+    visit(:from_the_start)
+  }
+
+  extent = in_flight.extent(file, start)
+  if extent.settled < start { fail file.error(:changed) }
+  tail = tail_before(file, extent.settled) else fail file.error(:changed)
+  scan.each_entry(file, start, extent.settled, entry => visit(:entry(entry)))
+  @bookmark = Bookmark { stat, position: extent.settled, tail }
+  extent
+}
+
+fn Bookmark.still_stands(self, file: io.File, stat: io.Stat) -> Bool {
+  stat.is_same_file(@stat) and tail_before(file, @position) == @tail
+}
+
+fn tail_before(file: io.File, position: Size) -> List<u8>? {
+  size = min(position, tail_size)
+  file.read_exact(position - size, size)
+}
