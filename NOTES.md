@@ -29,3 +29,5 @@
   ship and off any other, and a departure from a ship that they aren't on changes nothing.
 - On the board, names match whatever their case and the spaces around them. A retry has to match
   exactly.
+- `watch` keeps running while the log is missing or unreadable, and says so. It reads the log again
+  from the start if it's replaced, cut or restored, and mentions a slow writer after a second.

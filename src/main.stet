@@ -9,6 +9,7 @@ import ./movements { Id, Kind, Movement, Name }
 import ./reader
 import ./report { Tally }
 import ./scan { Entry }
+import ./watch
 import ./writer
 
 // Keeps the harbor's movements in one file, which many programs add to and follow at once.
@@ -16,6 +17,7 @@ type Command =
   | add(log: cli.File, Add)       // record a movement, and confirm it once it's on the disk
   | list(log: cli.File, Listing)  // print every movement
   | aboard(log: cli.File)         // print which pilot is aboard which ship
+  | watch(log: cli.File)          // keep a live view of that open
   | check(log: cli.File)          // print the position of every fragment and all damage
 
 data Add {
@@ -126,6 +128,10 @@ fn run(command: Command) -> u8 {
     :add(log, options) => add(log.path(), options)
     :list(log, options) => list(log.path(), options.json)
     :aboard(log) => aboard(log.path())
+    :watch(log) => {
+      watch.run(log.path())
+      success
+    }
     :check(log) => check(log.path())
   }
 }

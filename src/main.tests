@@ -313,3 +313,65 @@ test "aboard shows who is on which ship, even past damage" with scenarios {
     }
   })
 }
+
+// What the live view drew last.
+fn screen(view: HostProcess) -> Text {
+  copy (view.terminal_output().split_text("\u{1b}[J").last() else "")
+}
+
+fn shows_soon(view: HostProcess, text: Str, time: Duration = 200ms) -> Bool {
+  scenarios.becomes_true(time, () => screen(view).contains(text))
+}
+
+test "the live view follows a stall, a kill, a retry and a restore" with scenarios {
+  at_station(() => {
+    view = start_command("watch log", has_terminal: true)
+    expect shows_soon(view, "CAN'T READ \"log\": no such file or folder")
+
+    _ = run_command("add log boarding --id b1 --pilot Bo --ship Tern")
+    expect shows_soon(view, "Bo     Tern", 2s)
+    backup = read_file("log") else ""
+
+    slow = start_slow_writer("a1")
+    expect shows_soon(view, "a record is being written at byte {backup.size}", 2s)
+    expect screen(view).contains("1 movement, 0 fragments")
+
+    slow.signal(:kill)
+    expect shows_soon(view, "fragment at byte {backup.size}")
+    expect not screen(view).contains("being written") and not screen(view).contains("Ann")
+
+    _ = run_command(boarding("a1"))
+    expect shows_soon(view, "Ann    Skua")
+    _ = run_command("add log departure --id b2 --pilot Bo --ship Tern")
+    expect shows_soon(view, "3 movements, 1 fragment")
+    expect not screen(view).contains("Bo     Tern")
+
+    write_file("log", backup)
+    expect shows_soon(view, "1 movement, 0 fragments", 2s)
+    expect screen(view).contains("Bo     Tern") and not screen(view).contains("Ann")
+  })
+}
+
+test "off a terminal, the live view prints each entry once, and the board when it changes"
+    with scenarios {
+  at_station(() => {
+    write_file("log", "")
+    view = start_command("watch log")
+    wait(1s)
+    write_file("log", concat(["junk", sample("a").framed()]))
+    wait(1m)
+    expect view.stdout() == """
+      reading the log from its start
+
+      No pilot is aboard.
+
+      DAMAGE at byte 0 (4 bytes): not a readable record
+      1970-01-01T00:00:00Z\ta\tboarding\tAnn\tSkua\t\t
+
+      PILOT  ABOARD  LATEST    PLACE  RECORDED
+      Ann    Skua    boarding         1970-01-01T00:00:00Z
+
+
+      """
+  })
+}

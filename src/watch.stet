@@ -1,0 +1,146 @@
+// The dispatcher's live view. It redraws a terminal, and prints a running account to anything else.
+import io
+import tasks
+import unix
+import ./board { Board }
+import ./in_flight { Extent }
+import ./lock_holder
+import ./reader { Event, Follower }
+import ./report { Tally }
+import ./scan { Entry }
+
+// The kernel reports writes, but not the end of a lock, so an unfinished record is polled.
+const unfinished_interval = 50ms
+
+// This catches a log that's created or replaced, and a terminal that's resized.
+const idle_interval = 1s
+
+// An ordinary write is over too soon to be worth mentioning.
+const mention_after = 1s
+
+const recent_count = 50
+
+type View {
+  pilots: Board = Board.new(),
+  tally: Tally = Tally {},
+  recent: Deque<Entry> = Deque(),
+  latest_damage: Entry? = none,
+}
+
+fn View.apply(edit self, event: Event) {
+  :entry(entry) = event else {
+    self = View {}
+    return
+  }
+
+  @tally.count(entry)
+  if entry.finding is :record(record) { @pilots.apply(record) }
+  if entry.finding is :damage { @latest_damage = entry }
+  @recent.push_back(entry)
+  if @recent.size > recent_count { _ = @recent.pop_front() }
+}
+
+// What matters most comes first, since a short terminal loses the end.
+fn View.screen(self, notice: Text?, rows: Int) -> List<Text> {
+  var lines: List<Text> = ["Harbor log: {@tally.summary()}"]
+  if notice is some(text) { lines.push(text) }
+  if @latest_damage is some(damage) { lines.push(report.line(damage)) }
+  lines.push("")
+  lines.append(report.board_lines(@pilots))
+  if lines.size > rows and rows > 0 {
+    hidden = lines.size - rows + 1
+    lines.truncate(rows - 1)
+    lines.push("({hidden} more lines don't fit)")
+  }
+
+  lines.append(["", "Newest first:"])
+  for i in reverse 0..@recent.size { lines.push(report.line(@recent[i]).replace("\t", "  ")) }
+  lines.truncate(max(rows, 1))
+  lines
+}
+
+type Dispatcher {
+  is_terminal: Bool,
+  follower: Follower = Follower.new(),
+  view: View = View {},
+  unfinished: Unfinished? = none,
+  notice: Text? = none,
+  shown: List<Text> = [],  // the last screen, or off a terminal the last board
+}
+
+data Unfinished { position: Size, first_seen: MonotonicTime }
+
+// Runs until the program is ended. A log that's missing or unreadable may come back, so that's
+// only shown.
+pub fn run(log: Path) {
+  var dispatcher = Dispatcher { is_terminal: Terminal.is_terminal(:output) }
+  watcher = if Watch.open() is :ok(opened) { some(opened) } else { none }
+  while not tasks.is_canceled() {
+    // The watch is renewed before each read, so that it's on the file that has the name now, and
+    // no write falls between the two. Without one, the view is only later by an interval.
+    is_watched = watcher is some(open) and Watch.add(open, log) is :ok(_)
+    dispatcher.refresh(log)
+
+    interval = if dispatcher.unfinished is none { idle_interval } else { unfinished_interval }
+    if is_watched and watcher is some(open) {
+      if tasks.limit_waits(interval, () => Watch.read(open)) is not :failed(_) { continue }
+    }
+
+    if tasks.sleep(interval) is not :woke { return }
+  }
+}
+
+fn Dispatcher.refresh(edit self, log: Path) {
+  notice = @read(log) catch e {
+    @unfinished = none
+    "CAN'T READ {e}"
+  }
+
+  if @is_terminal {
+    rows = if Terminal.size(:output) is :ok(_, height) and height > 0 { height } else { 24 }
+    screen = @view.screen(notice, rows)
+    if screen != @shown { draw(screen) }
+    @shown = screen
+  } else {
+    if notice != @notice and notice is some(text) { Console.print(text) }
+    lines = report.board_lines(@view.pilots)
+    if lines != @shown { Console.print("\n{lines.join("\n")}\n") }
+    @shown = lines
+  }
+
+  @notice = notice
+}
+
+// Takes in what's new, and returns a notice if a writer is slow.
+fn Dispatcher.read(edit self, log: Path) -> Text? {
+  extent = @follower.catch_up(log, event => {
+    if not @is_terminal {
+      match event {
+        :from_the_start => Console.print("reading the log from its start")
+        :entry(entry) => Console.print(report.line(entry))
+      }
+    }
+
+    @view.apply(event)
+  })
+
+  line = report.unfinished(extent) else {
+    @unfinished = none
+    return none
+  }
+
+  now = Clock.monotonic()
+  if @unfinished is some(earlier) and earlier.position == extent.settled {
+    if now - earlier.first_seen < mention_after { return none }
+    return if lock_holder.process_id(log) is some(id) { "{line}, by process {id}" } else { line }
+  }
+
+  @unfinished = Unfinished { position: extent.settled, first_seen: now }
+  none
+}
+
+// Wrapping is off while it draws, so that a long remark can't push the board off the screen. No
+// mode is left changed, so there's nothing to restore when the program is killed.
+fn draw(lines: [Text]) {
+  io.write_stdout("\u{1b}[?7l\u{1b}[H\u{1b}[J{lines.join("\r\n")}\u{1b}[?7h")
+}
