@@ -4,6 +4,7 @@ import io
 import json
 import sockets
 import ./board { Board }
+import ./drill
 import ./lock_holder
 import ./movements { Id, Kind, Movement, Name }
 import ./reader
@@ -14,11 +15,12 @@ import ./writer
 
 // Keeps the harbor's movements in one file, which many programs add to and follow at once.
 type Command =
-  | add(log: cli.File, Add)       // record a movement, and confirm it once it's on the disk
-  | list(log: cli.File, Listing)  // print every movement
-  | aboard(log: cli.File)         // print which pilot is aboard which ship
-  | watch(log: cli.File)          // keep a live view of that open
-  | check(log: cli.File)          // print the position of every fragment and all damage
+  | add(log: cli.File, Add)          // record a movement, and confirm it once it's on the disk
+  | list(log: cli.File, Listing)     // print every movement
+  | aboard(log: cli.File)            // print which pilot is aboard which ship
+  | watch(log: cli.File)             // keep a live view of that open
+  | check(log: cli.File)             // print the position of every fragment and all damage
+  | drill(new_log: cli.File, Drill)  // kill writers at random, and check what they leave
 
 data Add {
   kind: Kind,  // boarding, berthing or departure
@@ -34,6 +36,13 @@ data Add {
 data Listing {
   json: Bool,  // print each as a line of JSON, with its text exactly as it was given
 }
+
+data Drill {
+  movements: Positive = 200,  // how many to record
+  writers: Positive = 4,      // how many to run at once
+}
+
+type Positive = Size where it >= 1
 
 Command is cli.Cli
 
@@ -123,6 +132,18 @@ fn check(log: Path) -> u8 {
   if tally.damaged > 0 { damage_found } else { success }
 }
 
+fn run_drill(log: Path, options: Drill) -> u8 {
+  outcome = drill.run(log, options.movements, options.writers)
+  Console.print("writers killed: {outcome.kills}")
+  Console.print("retries that found their movement already recorded: {outcome.found_by_retry}")
+  Console.print("the log has {outcome.tally.summary()}")
+  for fault in outcome.faults { Console.print("FAILED: {fault}") }
+  if not outcome.faults.is_empty() { return damage_found }
+
+  Console.print("passed: each confirmed movement is there once, and the live reader saw the same")
+  success
+}
+
 fn run(command: Command) -> u8 {
   match command {
     :add(log, options) => add(log.path(), options)
@@ -133,6 +154,7 @@ fn run(command: Command) -> u8 {
       success
     }
     :check(log) => check(log.path())
+    :drill(log, options) => run_drill(log.path(), options)
   }
 }
 

@@ -375,3 +375,11 @@ test "off a terminal, the live view prints each entry once, and the board when i
       """
   })
 }
+
+test "a drill won't touch a log that exists" with scenarios {
+  at_station(() => {
+    write_file("log", sample("a").framed())
+    expect run_command("drill log").exit_code == 2
+    expect read_file("log") == sample("a").framed().utf8()
+  })
+}
