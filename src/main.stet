@@ -60,6 +60,10 @@ const not_confirmed: u8 = 3
 const id_taken: u8 = 4
 
 fn add(log: Path, options: Add) -> u8 {
+  // Nothing is confirmed, in words or by the exit code, unless it was recorded.
+  claim before Console.print(_) { writer.record returned _ }
+  claim if result == success { writer.record returned _ }
+
   Add { kind, id, pilot, ship, place, remark, wait, dribble } = options
   movement = Movement { id, kind, pilot, ship, place, remark }
 

@@ -28,8 +28,7 @@ pub Record is Json { is_saved = true }
 
 pub fn Record.framed(self) -> List<u8> {
   claim frame.is_intact(result)
-  claim json.try_decode<Record>(json.encode(self)) == self
-    and frame.payload_of(result) == json.encode(self).bytes
+  claim decode(frame.payload_of(result)) == self
 
   frame.encode(json.encode(self))
 }

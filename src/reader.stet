@@ -5,6 +5,10 @@ import ./scan { Entry }
 
 // Visits all that's settled. A record that's still being written is left out.
 pub fn read_all<E>(path: Path, visit: fn(Entry) fails E | io.Error) -> Extent {
+  // It changes nothing, and takes no lock.
+  claim never uses files except [files.read, Disk.is_locked, visit]
+  claim FileControl.flock never called except [visit]
+
   file = io.open(path)
   extent = in_flight.extent(file, 0)
   scan.each_entry(file, 0, extent.settled, visit)
@@ -29,6 +33,10 @@ pub fn Follower.new() -> Follower { Follower { bookmark: none } }
 // Visits what has been settled since the last call. The log is opened by its name each time, in
 // case it has been replaced.
 pub fn Follower.catch_up<E>(edit self, path: Path, visit: fn(Event) fails E | io.Error) -> Extent {
+  // It changes nothing, and takes no lock.
+  claim never uses files except [files.read, Disk.is_locked, visit]
+  claim FileControl.flock never called except [visit]
+
   file = io.open(path)
   stat = file.stat()
 
