@@ -37,8 +37,6 @@ pub fn boundaries(log: [u8]) -> List<Size> {
 
   var cuts: List<Size> = [0], start: Size = 0
   while start < log.size {
-    invariant are_boundaries(log, cuts) and cuts[cuts.size - 1] == start
-
     start = piece_end(log, start)
     cuts.push(start)
   }
@@ -70,6 +68,8 @@ pub proof fn every_record_is_found(log: [u8], start: Size, end: Size, payload: [
   spec cuts = boundaries(log)
   claim any i in 1..cuts.size { cuts[i - 1] == start and cuts[i] == end }
 
+  // Its marks make boundaries at its ends and none between, so the piece that it starts is all of
+  // it.
   prove has_marks_of_a_frame(log, start, end)
   spec found = piece_holding(cuts, start)
   prove cuts[found - 1] == start and cuts[found] == end

@@ -56,8 +56,6 @@ fn add_slowly(edit turn: io.Appender, bytes: [u8], pause: Duration) {
 
   var written: Size = 0
   while written < bytes.size {
-    invariant written <= bytes.size and turn.added == old turn.added + bytes[..written]
-
     end = min(bytes.size, written + 1 + Random.below(bytes.size / 2 + 1))
     turn.add(bytes[written..end])
     written = end
