@@ -5,6 +5,7 @@ import server/scenarios {
   CommandResult, check_concurrent, main_host, power_loss, read_file, run_command, set_disk_fault,
   start_command, wait, HostProcess, write_file,
 }
+import ./frame
 import ./movements
 import ./samples { sample, with_forged_remark }
 
@@ -111,6 +112,18 @@ test "a retry is confirmed, and adds nothing" with scenarios {
     expect run_command(boarding("'{id}'"))
       == CommandResult { stdout: "confirmed {id} at byte 152 (already recorded)\n" }
     expect read_file("log") == before
+  })
+}
+
+test "a retry is known however another program has spelled its id in JSON" with scenarios {
+  at_station(() => {
+    (id, spelling) = each(("é1", `\u00e91`), ("é1", `\u00E9\u0031`), ("a/1", `a\/1`))
+    payload = json.encode(sample("ID")).replace("ID", spelling)
+    write_file("log", frame.encode(payload))
+    expect run_command(boarding(id))
+      == CommandResult { stdout: "confirmed {id} at byte 0 (already recorded)\n" }
+    expect run_command("{boarding(id)} --ship Tern").exit_code == 4
+    expect ids_listed() == [id]
   })
 }
 

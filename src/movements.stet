@@ -30,7 +30,22 @@ pub fn Record.framed(self) -> List<u8> {
   claim frame.is_intact(result)
   claim decode(frame.payload_of(result)) == self
 
-  frame.encode(json.encode(self))
+  payload = json.encode(self)
+  if not may_have_id(payload, json.quote(@movement.id)) { panic("JSON spells an id in a new way") }
+  frame.encode(payload)
 }
 
-pub fn decode(payload: [u8]) -> Record? { json.try_decode<Record>(try payload.utf8()) }
+pub fn decode(payload: [u8]) -> Record? {
+  record = try json.try_decode<Record>(try payload.utf8())
+
+  // No JSON is refused here. The test is what lets the prover see that a writer's search, which
+  // skips the payloads that fail it, skips no record that a reader would list.
+  if may_have_id(payload, json.quote(record.movement.id)) { record } else { none }
+}
+
+// A test that's much quicker than decoding. An id has no control characters, so any spelling of it
+// other than `json.quote`'s has one of these two escapes.
+pub fn may_have_id(payload: [u8], quoted_id: [u8]) -> Bool {
+  payload.contains(quoted_id)
+    or (payload.has('\\') and (payload.contains(`\u`) or payload.contains(`\/`)))
+}

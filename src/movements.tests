@@ -21,3 +21,42 @@ test "an id is one visible word" {
   expect not is_one_word(each("", "a b", "a\n", "a\u{a0}", "\u{202e}a"))
   expect is_one_word("0106-åsa/2")
 }
+
+// The ways in which JSON can write one character.
+type Spelling = shortest | lower_hex | upper_hex | escaped_slash
+
+fn spelled(c: Char, spelling: Spelling) -> Text {
+  code = Int(c)
+  units: List<Int> = if code < 0x10000 {
+    [code]
+  } else {
+    [0xd7c0 + code / 1024, 0xdc00 + code % 1024]
+  }
+
+  match spelling {
+    :lower_hex => units.map(unit => "\\u{unit.hex(4)}").join("")
+    :upper_hex => units.map(unit => "\\u{unit.hex(4).upper_ascii()}").join("")
+    :escaped_slash if c == '/' => `\/`
+    :shortest | :escaped_slash => if c is '"' | '\\' { "\\{c}" } else { "{c}" }
+  }
+}
+
+fn id_read_from(spelling: Str) -> Text? {
+  payload = json.encode(with_remark("")).replace("a1", spelling)
+  decode(payload)?.movement.id
+}
+
+test "a record is read however JSON spells its id" (id: Id, spellings: [Spelling; 4]) {
+  var spelling = ""
+  for at, c in id.char_list() { spelling.add(spelled(c, spellings[at % 4])) }
+  expect id_read_from(spelling) == id
+}
+
+test "that goes for each character that an id can have" {
+  spelling = each(Spelling.all)
+  for code in List.filled_by(0x3000, i => i) + [0xfeff, 0xfffd, 0x1f6a2] {
+    if Char.of(u32(code)) is some(c) and is_one_word("{c}") {
+      expect id_read_from(spelled(c, spelling)) == "{c}"
+    }
+  }
+}

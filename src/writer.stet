@@ -66,11 +66,11 @@ fn add_slowly(edit turn: io.Appender, bytes: [u8], pause: Duration) {
 data Found { position: Size, movement: Movement }
 
 fn find(file: io.File, size: Size, id: Str) -> Found? {
-  // Others are waiting, so only the few pieces that mention the id are decoded.
+  // Others are waiting, so only the few pieces that may have the id are decoded.
   quoted = json.quote(id)
   var found: Found? = none
   scan.each_piece(file, 0, size, visit: (position, piece) => {
-    if piece.contains(quoted)
+    if movements.may_have_id(piece, quoted)
         and scan.examine(piece) is :record(record)
         and record.movement.id == id {
       found = Found { position, movement: record.movement }
