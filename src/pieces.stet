@@ -3,8 +3,15 @@
 // a size that was read, so no wreckage can hide what comes after it.
 import ./frame { end_mark, start_mark }
 
-spec fn is_boundary(log: [u8], at: Int) -> Bool {
+pub spec fn is_boundary(log: [u8], at: Int) -> Bool {
   at <= 0 or at >= log.size or log[at - 1] == end_mark or log[at] == start_mark
+}
+
+// Whether `end` is the first boundary after `start`.
+pub spec fn runs_to(log: [u8], start: Int, end: Int) -> Bool {
+  0 <= start < end <= log.size
+    and is_boundary(log, end)
+    and every at in start + 1..end { not is_boundary(log, at) }
 }
 
 // Returns the first boundary after `start`.

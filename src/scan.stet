@@ -13,27 +13,50 @@ pub data Entry { position: Size, size: Size, finding: Finding }
 
 const usual_window = 1 << 18
 
-// Calls `visit` with the position and the bytes of each piece from `start` to `end`, which have to
-// be boundaries. Fails with `changed` if the file ends sooner.
-pub fn each_piece<E>(
+// Some bytes of the log, and where the pieces among them begin and end.
+pub data Window { bytes: List<u8>, cuts: List<Size> }
+
+// Whether the window has one or more of the log's pieces, from `start` on.
+pub spec fn Window.shows(self, log: [u8], start: Int) -> Bool {
+  0 <= start
+    and start + @bytes.size <= log.size
+    and @bytes == log[start..start + @bytes.size]
+    and every i in 1..@cuts.size { pieces.runs_to(log, start + @cuts[i - 1], start + @cuts[i]) }
+}
+
+// Reads the next few pieces from `start`, taking `end` for the end of the log. Fails with `changed`
+// if the file ends sooner.
+pub fn read_window(
   file: io.File,
   start: Size,
   end: Size,
-  first_window: Size = usual_window,
-  visit: fn(Size, [u8]) fails E | io.Error,
-) {
-  require first_window > 0
+  first_size: Size = usual_window,
+) -> Window {
+  require start < end, first_size > 0
 
-  var position = start, window = first_window
-  while position < end {
-    bytes = file.read_exact(position, min(window, end - position)) else fail file.error(:changed)
+  claim never uses files except [files.read]
+  claim if succeeds {
+    result.cuts.size >= 2
+      and result.cuts[0] == 0
+      and start + result.bytes.size <= end
+      and every i in 1..result.cuts.size {
+        result.cuts[i - 1] < result.cuts[i] <= result.bytes.size
+      }
+  }
+
+  claim every log: List<u8> {
+    if succeeds and io.holds(file.name, log) and end <= log.size { result.shows(log[..end], start) }
+  }
+
+  var size = first_size
+  loop {
+    bytes = file.read_exact(start, min(size, end - start)) else fail file.error(:changed)
     var cuts = pieces.boundaries(bytes)
 
-    // The window's last piece may go on past it, so it's read again with the next window.
-    if position + bytes.size < end { _ = cuts.pop() }
-    for i in 1..cuts.size { visit(position + cuts[i - 1], bytes[cuts[i - 1]..cuts[i]]) }
-    if cuts.size == 1 { window *= 2 }
-    position += cuts[cuts.size - 1]
+    // The last piece may go on past these bytes, so it's left for the next window.
+    if start + bytes.size < end { _ = cuts.pop() }
+    if cuts.size >= 2 { return Window { bytes, cuts } }
+    size *= 2
   }
 }
 
@@ -48,17 +71,24 @@ pub fn examine(piece: [u8]) -> Finding {
   }
 }
 
-// Like `each_piece`, but says what each one is. Damaged pieces in a row make one entry.
+// Says what each piece from `start` to `end` is. Damaged pieces in a row make one entry.
 pub fn each_entry<E>(file: io.File, start: Size, end: Size, visit: fn(Entry) fails E | io.Error) {
   // Everything from here to the current piece is damage that hasn't been reported.
-  var reported = start
-  each_piece(file, start, end, visit: (position, piece) => {
-    finding = examine(piece)
-    if finding is :damage { return }
-    if reported < position { visit(damage(reported, position)) }
-    visit(Entry { position, size: piece.size, finding })
-    reported = position + piece.size
-  })
+  var reported = start, window_start = start
+  while window_start < end {
+    Window { bytes, cuts } = read_window(file, window_start, end)
+    for i in 1..cuts.size {
+      position = window_start + cuts[i - 1]
+      piece = bytes[cuts[i - 1]..cuts[i]]
+      finding = examine(piece)
+      if finding is :damage { continue }
+      if reported < position { visit(damage(reported, position)) }
+      visit(Entry { position, size: piece.size, finding })
+      reported = position + piece.size
+    }
+
+    window_start += cuts[cuts.size - 1]
+  }
 
   if reported < end { visit(damage(reported, end)) }
 }

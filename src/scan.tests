@@ -68,15 +68,16 @@ test "a run of damage is one entry, and a frame that holds no movement is part o
 }
 
 type Byte = start_mark | end_mark | other
-type Window = Int where 1 <= it <= 9
+type WindowSize = Int where 1 <= it <= 9
 
-test "the size of the window doesn't change the pieces" (bytes: List<Byte>, window: Window) {
+test "the size of the window doesn't change the pieces" (bytes: List<Byte>, window: WindowSize) {
   log = bytes.map(byte => [frame.start_mark, frame.end_mark, 'x'][Int(byte)])
   var cuts: List<Size> = [0]
-  each_piece(opened(log), 0, log.size, window, (position, piece) => {
-    expect position == cuts.last() and piece == log[position..position + piece.size]
-    cuts.push(position + piece.size)
-  })
+  while cuts.last() is some(start) and start < log.size {
+    read = read_window(opened(log), start, log.size, window)
+    expect read.cuts[0] == 0 and read.bytes == log[start..start + read.bytes.size]
+    for cut in read.cuts[1..] { cuts.push(start + cut) }
+  }
 
   expect cuts == pieces.boundaries(log)
 }

@@ -68,14 +68,20 @@ data Found { position: Size, movement: Movement }
 fn find(file: io.File, size: Size, id: Str) -> Found? {
   // Others are waiting, so only the few pieces that may have the id are decoded.
   quoted = json.quote(id)
-  var found: Found? = none
-  scan.each_piece(file, 0, size, visit: (position, piece) => {
-    if movements.may_have_id(piece, quoted)
-        and scan.examine(piece) is :record(record)
-        and record.movement.id == id {
-      found = Found { position, movement: record.movement }
+  var found: Found? = none, window_start: Size = 0
+  while window_start < size {
+    scan.Window { bytes, cuts } = scan.read_window(file, window_start, size)
+    for i in 1..cuts.size {
+      piece = bytes[cuts[i - 1]..cuts[i]]
+      if movements.may_have_id(piece, quoted)
+          and scan.examine(piece) is :record(record)
+          and record.movement.id == id {
+        found = Found { position: window_start + cuts[i - 1], movement: record.movement }
+      }
     }
-  })
+
+    window_start += cuts[cuts.size - 1]
+  }
 
   found
 }
