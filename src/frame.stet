@@ -12,7 +12,7 @@ import crc
 
 pub const start_mark: u8 = 0x1e
 pub const end_mark: u8 = '\n'
-const header_size = 19
+pub const header_size = 19
 
 // What some bytes between two boundaries turn out to be.
 pub type Verdict = whole | cut_short | damaged
@@ -105,6 +105,10 @@ pub spec fn is_intact(piece: [u8]) -> Bool {
     and piece[piece.size - 1] == end_mark
     and from_hex(piece[1..9]) == piece.size - header_size - 1
     and from_hex(piece[10..18]) == crc.crc32_of(0, piece[header_size..piece.size - 1])
+}
+
+pub spec fn inside(piece: [u8]) -> [u8] {
+  if piece.size > header_size { piece[header_size..piece.size - 1] } else { [] }
 }
 
 pub spec fn is_unfinished(piece: [u8]) -> Bool {

@@ -35,7 +35,15 @@ pub fn Record.framed(self) -> List<u8> {
   frame.encode(payload)
 }
 
+pub spec fn says(payload: [u8], record: Record) -> Bool {
+  is_utf8(payload)
+    and json.means(payload, record)
+    and mentions(payload, json.quoted(record.movement.id))
+}
+
 pub fn decode(payload: [u8]) -> Record? {
+  claim every record: Record { (result == record) == says(payload, record) }
+
   record = try json.try_decode<Record>(try payload.utf8())
 
   // No JSON is refused here. The test is what lets the prover see that a writer's search, which
@@ -43,9 +51,16 @@ pub fn decode(payload: [u8]) -> Record? {
   if may_have_id(payload, json.quote(record.movement.id)) { record } else { none }
 }
 
+pub spec fn mentions(payload: [u8], quoted_id: [u8]) -> Bool {
+  payload.contains(quoted_id)
+    or (payload.has('\\') and (payload.contains(`\u`) or payload.contains(`\/`)))
+}
+
 // A test that's much quicker than decoding. An id has no control characters, so any spelling of it
 // other than `json.quote`'s has one of these two escapes.
 pub fn may_have_id(payload: [u8], quoted_id: [u8]) -> Bool {
+  claim result == mentions(payload, quoted_id)
+
   payload.contains(quoted_id)
     or (payload.has('\\') and (payload.contains(`\u`) or payload.contains(`\/`)))
 }

@@ -1,5 +1,6 @@
 // Reads a stretch of the log that no longer changes, and says what's in it.
 import io
+import json
 import ./frame
 import ./movements { Record }
 import ./pieces
@@ -60,8 +61,19 @@ pub fn read_window(
   }
 }
 
+pub spec fn is_frame_of(piece: [u8], record: Record) -> Bool {
+  frame.is_intact(piece) and movements.says(frame.inside(piece), record)
+}
+
+// What it means for the log to have a record. Both the readers and the writers are held to this.
+pub spec fn has_record(log: [u8], start: Int, end: Int, record: Record) -> Bool {
+  pieces.is_boundary(log, start)
+    and pieces.runs_to(log, start, end)
+    and is_frame_of(log[start..end], record)
+}
+
 pub fn examine(piece: [u8]) -> Finding {
-  claim if result is :record(_) { frame.is_intact(piece) }
+  claim every record: Record { (result == :record(record)) == is_frame_of(piece, record) }
   claim (result is :fragment) == frame.is_unfinished(piece)
 
   match frame.judge(piece) {
@@ -69,6 +81,19 @@ pub fn examine(piece: [u8]) -> Finding {
     :cut_short => :fragment
     :damaged => :damage
   }
+}
+
+// Gives the same record as `examine`, if that has this id. It decodes only the few pieces that may.
+pub fn record_with_id(piece: [u8], id: Str, quoted_id: [u8]) -> Record? {
+  proved require quoted_id == json.quoted(id)
+
+  claim every record: Record {
+    (result == record) == (is_frame_of(piece, record) and record.movement.id == id)
+  }
+
+  if piece.size <= frame.header_size { return none }
+  if not movements.may_have_id(frame.payload_of(piece), quoted_id) { return none }
+  if examine(piece) is :record(record) and record.movement.id == id { record } else { none }
 }
 
 // Says what each piece from `start` to `end` is. Damaged pieces in a row make one entry.

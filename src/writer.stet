@@ -5,6 +5,7 @@ import json
 import tasks
 import ./in_flight
 import ./movements { Movement, Record }
+import ./pieces
 import ./scan
 
 pub data Receipt { position: Size, was_there: Bool }
@@ -21,6 +22,13 @@ pub fn record(path: Path, movement: Movement, wait: Duration, dribble: Duration?
   // It writes only if it has looked for the id during this turn, and not found it.
   claim io.open_appender.calls.size <= 1
   claim before io.Appender.add(_, _) { find(id: movement.id) returned none }
+
+  // The search is of the whole log, as it is during this turn.
+  claim before find(file, size, _) {
+    any io.open_appender(opened) returned turn {
+      opened == path and file.name == turn.file.name and size == turn.size
+    }
+  }
 
   // Readers can tell that it's alive before they can see its first byte.
   claim before io.Appender.add(_, _) { in_flight.mark returned _ }
@@ -65,22 +73,59 @@ fn add_slowly(edit turn: io.Appender, bytes: [u8], pause: Duration) {
 
 data Found { position: Size, movement: Movement }
 
+// Whether no record that begins before `position` has this id.
+spec fn lacks_id(log: [u8], position: Int, id: Str) -> Bool {
+  every start: Size, end: Size, record: Record {
+    if start < position and scan.has_record(log, start, end, record) { record.movement.id != id }
+  }
+}
+
+spec fn has_movement(log: [u8], position: Int, movement: Movement) -> Bool {
+  any end: Size, record: Record {
+    scan.has_record(log, position, end, record) and record.movement == movement
+  }
+}
+
+// Whether this is a right answer to a search of the log as far as `position`.
+spec fn answers(found: Found?, log: [u8], position: Int, id: Str) -> Bool {
+  match found {
+    some(it) => it.movement.id == id and has_movement(log, it.position, it.movement)
+    none => lacks_id(log, position, id)
+  }
+}
+
 fn find(file: io.File, size: Size, id: Str) -> Found? {
-  // Others are waiting, so only the few pieces that may have the id are decoded.
-  quoted = json.quote(id)
-  var found: Found? = none, window_start: Size = 0
-  while window_start < size {
-    scan.Window { bytes, cuts } = scan.read_window(file, window_start, size)
-    for i in 1..cuts.size {
-      piece = bytes[cuts[i - 1]..cuts[i]]
-      if movements.may_have_id(piece, quoted)
-          and scan.examine(piece) is :record(record)
-          and record.movement.id == id {
-        found = Found { position: window_start + cuts[i - 1], movement: record.movement }
+  // It finds a record with this id if a reader would list one, and otherwise nothing.
+  claim never uses files except [files.read]
+  claim every log: List<u8> {
+    if succeeds and io.holds(file.name, log) and size == log.size { answers(result, log, size, id) }
+  }
+
+  quoted_id = json.quote(id)
+  var found: Found? = none, start: Size = 0
+  while start < size {
+    invariant start <= size
+    invariant every log: List<u8> {
+      if io.holds(file.name, log) and size == log.size {
+        pieces.is_boundary(log, start) and answers(found, log, start, id)
       }
     }
 
-    window_start += cuts[cuts.size - 1]
+    scan.Window { bytes, cuts } = scan.read_window(file, start, size)
+    for i in 1..cuts.size {
+      invariant every log: List<u8> {
+        if io.holds(file.name, log) and size == log.size {
+          pieces.is_boundary(log, start + cuts[i - 1])
+            and answers(found, log, start + cuts[i - 1], id)
+        }
+      }
+
+      if scan.record_with_id(bytes[cuts[i - 1]..cuts[i]], id, quoted_id) is some(record) {
+        found = Found { position: start + cuts[i - 1], movement: record.movement }
+      }
+    }
+
+    start += cuts[cuts.size - 1]
   }
 
   found
