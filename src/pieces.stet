@@ -14,6 +14,8 @@ pub spec fn runs_to(log: [u8], start: Int, end: Int) -> Bool {
     and every at in start + 1..end { not is_boundary(log, at) }
 }
 
+const marks = ascii_set("\u{1e}\n")
+
 // Returns the first boundary after `start`.
 fn piece_end(log: [u8], start: Size) -> Size {
   require start < log.size
@@ -21,11 +23,9 @@ fn piece_end(log: [u8], start: Size) -> Size {
   claim start < result <= log.size and is_boundary(log, result)
   claim every at in start + 1..result { not is_boundary(log, at) }
 
-  for at in start + 1..log.size {
-    if log[at - 1] == end_mark or log[at] == start_mark { return at }
-  }
-
-  log.size
+  if log[start] == end_mark { return start + 1 }
+  at = start + 1 + (log[start + 1..].find_in(marks) else return log.size)
+  if log[at] == end_mark { at + 1 } else { at }
 }
 
 // Whether these are all the boundaries of the log, in order. Each piece lies between two neighbors.
