@@ -59,10 +59,33 @@ const failed: u8 = 2
 const not_confirmed: u8 = 3
 const id_taken: u8 = 4
 
+// Nothing but a writer changes a file, except that a drill creates its log and starts writers.
+claim never uses files except [
+  files.read,
+  Disk.is_locked,
+  writer.record,
+  io.save_new,
+  drill.start_writer,
+]
+
 fn add(log: Path, options: Add) -> u8 {
   // Nothing is confirmed, in words or by the exit code, unless it was recorded.
   claim before Console.print(_) { writer.record returned _ }
   claim if result == success { writer.record returned _ }
+
+  // What's recorded is what was typed, in the log that was named.
+  claim before writer.record(path, given, patience, _) {
+    path == log
+      and patience == options.wait
+      and given == Movement {
+        id: options.id,
+        kind: options.kind,
+        pilot: options.pilot,
+        ship: options.ship,
+        place: options.place,
+        remark: options.remark,
+      }
+  }
 
   Add { kind, id, pilot, ship, place, remark, wait, dribble } = options
   movement = Movement { id, kind, pilot, ship, place, remark }

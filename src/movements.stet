@@ -29,6 +29,7 @@ pub Record is Json { is_saved = true }
 pub fn Record.framed(self) -> List<u8> {
   claim frame.is_intact(result)
   claim decode(frame.payload_of(result)) == self
+  claim says(frame.inside(result), self) and frame.is_marked_once(result)
 
   payload = json.encode(self)
   if not may_have_id(payload, json.quote(@movement.id)) { panic("JSON spells an id in a new way") }

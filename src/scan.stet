@@ -121,3 +121,45 @@ pub fn each_entry<E>(file: io.File, start: Size, end: Size, visit: fn(Entry) fai
 fn damage(start: Size, end: Size) -> Entry {
   Entry { position: start, size: end - start, finding: :damage }
 }
+
+proof fn a_piece_leaves_the_rest_alone(
+  log: [u8],
+  added: [u8],
+  start: Size,
+  end: Size,
+  record: Record,
+) {
+  require frame.is_marked_once(added)
+
+  claim has_record(log + added, start, end, record)
+    == (has_record(log, start, end, record)
+      or (start == log.size and end == log.size + added.size and is_frame_of(added, record)))
+
+  prove every at in 0..=log.size {
+    pieces.is_boundary(log + added, at) == pieces.is_boundary(log, at)
+  }
+
+  prove every at in log.size + 1..log.size + added.size { not pieces.is_boundary(log + added, at) }
+  prove pieces.is_boundary(log + added, log.size)
+
+  if start < end <= log.size { prove (log + added)[start..end] == log[start..end] }
+  prove (log + added)[log.size..] == added
+}
+
+// Whatever the log holds, and wherever a writer is killed, no record is lost and none is made up.
+// The writer's own is there once it's all written, and not before.
+pub proof fn a_writer_adds_only_its_record(log: [u8], own: Record, bytes: [u8], written: Size) {
+  require own.framed() returns _, bytes == own.framed()
+  require examine(bytes) returns _, written <= bytes.size
+
+  claim every start: Size, end: Size, record: Record {
+    has_record(log + bytes[..written], start, end, record)
+      == (has_record(log, start, end, record)
+        or (written == bytes.size
+          and start == log.size
+          and end == start + written
+          and record == own))
+  } by {
+    a_piece_leaves_the_rest_alone(log, bytes[..written], start, end, record)
+  }
+}

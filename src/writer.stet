@@ -19,6 +19,15 @@ pub fn record(path: Path, movement: Movement, wait: Duration, dribble: Duration?
   claim if succeeds { io.Appender.sync returned _ }
   claim before io.Appender.add(_, _) { not io.Appender.sync called }
 
+  // It neither cuts the log nor writes over it, and lets go of no lock early.
+  claim never uses files except [
+    files.read,
+    io.open_appender,
+    io.Appender.add,
+    io.Appender.sync,
+    in_flight.mark,
+  ]
+
   // It writes only if it has looked for the id during this turn, and not found it.
   claim io.open_appender.calls.size <= 1
   claim before io.Appender.add(_, _) { find(id: movement.id) returned none }
@@ -32,6 +41,14 @@ pub fn record(path: Path, movement: Movement, wait: Duration, dribble: Duration?
 
   // Readers can tell that it's alive before they can see its first byte.
   claim before io.Appender.add(_, _) { in_flight.mark returned _ }
+
+  // What it flushes is one frame of this movement if the search found nothing, and else no more.
+  claim before io.Appender.sync(turn) {
+    (find returned some(_) and turn.added.is_empty())
+      or any Record.framed(written) returned bytes {
+        written.movement == movement and turn.added == bytes
+      }
+  }
 
   // If it didn't write the movement, it found that very one.
   claim if succeeds {
