@@ -9,6 +9,13 @@ pub fn read_all<E>(path: Path, visit: fn(Entry) fails E | io.Error) -> Extent {
   claim never uses files except [files.read, Disk.is_locked, visit]
   claim FileControl.flock never called except [visit]
 
+  // It reads all that's settled, once, and nothing else.
+  claim if succeeds { scan.each_entry(start: 0, end: result.settled) returned _ }
+  claim scan.each_entry.calls.size <= 1
+  claim before scan.each_entry(_, _, end) {
+    last in_flight.extent returned found and end == found.settled
+  }
+
   file = io.open(path)
   extent = in_flight.extent(file, 0)
   scan.each_entry(file, 0, extent.settled, visit)
@@ -36,6 +43,20 @@ pub fn Follower.catch_up<E>(edit self, path: Path, visit: fn(Event) fails E | io
   // It changes nothing, and takes no lock.
   claim never uses files except [files.read, Disk.is_locked, visit]
   claim FileControl.flock never called except [visit]
+
+  // It goes on from where it stopped, or else from the start, as far as the log is settled.
+  claim scan.each_entry.calls.size <= 1
+  claim before scan.each_entry(_, start, end) {
+    (start == 0 or start == (old @bookmark)?.position)
+      and last in_flight.extent returned found
+      and end == found.settled
+  }
+
+  claim if succeeds {
+    scan.each_entry(end: result.settled) returned _ and @bookmark?.position == result.settled
+  }
+
+  claim if fails { scan.each_entry never called or @bookmark is none }
 
   file = io.open(path)
   stat = file.stat()

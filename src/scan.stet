@@ -72,6 +72,10 @@ pub spec fn has_record(log: [u8], start: Int, end: Int, record: Record) -> Bool 
     and is_frame_of(log[start..end], record)
 }
 
+spec fn is_damage(piece: [u8]) -> Bool {
+  not frame.is_unfinished(piece) and every record: Record { not is_frame_of(piece, record) }
+}
+
 pub fn examine(piece: [u8]) -> Finding {
   claim every record: Record { (result == :record(record)) == is_frame_of(piece, record) }
   claim (result is :fragment) == frame.is_unfinished(piece)
@@ -96,27 +100,90 @@ pub fn record_with_id(piece: [u8], id: Str, quoted_id: [u8]) -> Record? {
   if examine(piece) is :record(record) and record.movement.id == id { record } else { none }
 }
 
+// Whether nothing that begins in this stretch is a record or a fragment.
+spec fn is_all_damage(log: [u8], start: Int, end: Int) -> Bool {
+  every from: Size, to: Size {
+    if start <= from < end and pieces.is_boundary(log, from) and pieces.runs_to(log, from, to) {
+      is_damage(log[from..to])
+    }
+  }
+}
+
+pub spec fn Entry.is_true_of(self, log: [u8]) -> Bool {
+  end = @position + @size
+  match @finding {
+    :record(record) => has_record(log, @position, end, record)
+    :fragment => pieces.is_boundary(log, @position)
+      and pieces.runs_to(log, @position, end)
+      and frame.is_unfinished(log[@position..end])
+    :damage => is_all_damage(log, @position, end)
+  }
+}
+
+// Whether the file has read as `log`, in which a piece begins at `start`.
+spec fn is_stretch_of(file: io.File, log: [u8], start: Size, end: Size) -> Bool {
+  io.holds(file.name, log) and end <= log.size and pieces.is_boundary(log[..end], start)
+}
+
+// Whether the entries so far, which began at `start`, have got as far as `position`.
+spec fn has_reached(start: Int, position: Int) -> Bool {
+  (pass_on never called and position == start)
+    or (last pass_on(entry) returned _ and entry.position + entry.size == position)
+}
+
 // Says what each piece from `start` to `end` is. Damaged pieces in a row make one entry.
 pub fn each_entry<E>(file: io.File, start: Size, end: Size, visit: fn(Entry) fails E | io.Error) {
+  require start <= end
+
+  // The entries cover the stretch in order, with no gap and no overlap.
+  claim before pass_on(entry) { entry.size > 0 and has_reached(start, entry.position) }
+  claim if succeeds { has_reached(start, end) }
+
+  // Each is what the file has there.
+  claim before pass_on(entry) {
+    every log: List<u8> {
+      if is_stretch_of(file, log, start, end) { entry.is_true_of(log[..end]) }
+    }
+  }
+
   // Everything from here to the current piece is damage that hasn't been reported.
   var reported = start, window_start = start
   while window_start < end {
+    invariant reported <= window_start <= end and has_reached(start, reported)
+    invariant every log: List<u8> {
+      if is_stretch_of(file, log, start, end) {
+        pieces.is_boundary(log[..end], window_start)
+          and is_all_damage(log[..end], reported, window_start)
+      }
+    }
+
     Window { bytes, cuts } = read_window(file, window_start, end)
     for i in 1..cuts.size {
+      invariant reported <= window_start + cuts[i - 1] and has_reached(start, reported)
+      invariant every log: List<u8> {
+        if is_stretch_of(file, log, start, end) {
+          pieces.is_boundary(log[..end], window_start + cuts[i - 1])
+            and is_all_damage(log[..end], reported, window_start + cuts[i - 1])
+        }
+      }
+
       position = window_start + cuts[i - 1]
       piece = bytes[cuts[i - 1]..cuts[i]]
       finding = examine(piece)
       if finding is :damage { continue }
-      if reported < position { visit(damage(reported, position)) }
-      visit(Entry { position, size: piece.size, finding })
+      if reported < position { pass_on(damage(reported, position), visit) }
+      pass_on(Entry { position, size: piece.size, finding }, visit)
       reported = position + piece.size
     }
 
     window_start += cuts[cuts.size - 1]
   }
 
-  if reported < end { visit(damage(reported, end)) }
+  if reported < end { pass_on(damage(reported, end), visit) }
 }
+
+// A claim can't name the calls of `visit`, so each goes through this.
+fn pass_on<E>(entry: Entry, visit: fn(Entry) fails E | io.Error) { visit(entry) }
 
 fn damage(start: Size, end: Size) -> Entry {
   Entry { position: start, size: end - start, finding: :damage }
