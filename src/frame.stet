@@ -176,3 +176,13 @@ pub proof fn a_changed_byte_is_noticed(frame: [u8], changed: [u8], at: Size) {
     crc.crc32_shows_change(0, frame[header_size..frame.size - 1], at - header_size, changed[at])
   }
 }
+
+// A byte that has become a mark cuts its frame in two, and the part that has it is no fragment. The
+// exception is an end mark that has become a start mark, which two killed writers could have left.
+pub proof fn a_stray_mark_is_noticed(frame: [u8], changed: [u8], at: Size) {
+  require is_intact(frame), at < frame.size - 1, changed.size == frame.size
+  require changed == frame.with_item_at(at, changed[at])
+
+  claim if changed[at] == end_mark { judge(changed[..at + 1]) == :damaged }
+  claim if changed[at] == start_mark { judge(changed[at..]) != :cut_short }
+}

@@ -42,19 +42,49 @@ test "the log reads as what its writers did, whatever their remarks hold" (write
   expect entries_in(log) == expected
 }
 
-test "a changed byte costs only its own record, and is reported where it is" {
+test "a changed byte costs only its own record, and is reported as damage where it is" {
+  first = sample("a").framed()
   middle = with_forged_remark("b").framed()
-  before = sample("a").framed()
-  var log = concat([before, middle, sample("c").framed()])
-  at = before.size + each(0..middle.size)
-  byte = each(frame.start_mark, frame.end_mark, 0)
+  after = each(sample("c").framed(), [])
+  var log = concat([first, middle, after])
+  (start, end) = (first.size, first.size + middle.size)
+  at = each(start..end)
+  byte = each(frame.start_mark, frame.end_mark, 0, log[at] ^ 1)
   if log[at] == byte { return }
   log[at] = byte
 
-  expect ids_in(log) == ["a", "c"]
-  expect entries_in(log).any(entry => {
-    entry.finding is not :record(_) and entry.position <= at < entry.position + entry.size
-  })
+  // What comes before a stray start mark is just what a killed writer leaves. So is the mark
+  // itself, if nothing follows it.
+  wreckage: List<Entry> = if byte == frame.start_mark {
+    [
+      Entry { position: start, size: at - start, finding: :fragment },
+      Entry {
+        position: at,
+        size: end - at,
+        finding: if at == end - 1 { :fragment } else { :damage },
+      },
+    ]
+  } else {
+    [Entry { position: start, size: middle.size, finding: :damage }]
+  }
+
+  var expected = [Entry { position: 0, size: start, finding: :record(sample("a")) }] + wreckage
+  if not after.is_empty() {
+    expected.push(Entry { position: end, size: after.size, finding: :record(sample("c")) })
+  }
+
+  expect entries_in(log) == expected
+}
+
+test "no entry is lost or split where one window ends and the next begins" {
+  record = sample("a")
+  size = record.framed().size
+  zeros = usual_window - each(0, 1, 20, size - 1, size, size + 1, -1, -usual_window)
+  expect entries_in(concat([List.filled(zeros, u8(0)), record.framed(), "junk"])) == [
+    Entry { position: 0, size: zeros, finding: :damage },
+    Entry { position: zeros, size, finding: :record(record) },
+    Entry { position: zeros + size, size: 4, finding: :damage },
+  ]
 }
 
 test "any bytes between two records hide neither" (junk: List<u8>) {
