@@ -78,5 +78,8 @@ and a million movements on a real disk.
   error, copy the log to a new file on a sound disk, and use that.
 - Damage that leaves just what a killed writer could have, as when someone cuts the log short, is
   reported as a fragment.
+- While the disk is refusing writes, a reader could take a live writer's record for a finished or an
+  abandoned one. That needs two writers to take their bytes back, and the next to put as many there,
+  each time between two of the reader's system calls. A later reading is right.
 - `watch` doesn't notice damage to a part that it has already read. `check` does.
 - The log has to be on a local disk. A reader holds the longest line of it in memory.

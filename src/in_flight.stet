@@ -34,16 +34,27 @@ pub fn extent(file: io.File, known: Size) -> Extent {
     is_marked(position: result.settled) returned true
   }
 
+  // One look can be fooled. A writer may take its bytes back after the size was read, and the next
+  // may put as many there just after the mark was asked for. That can't spoil two looks.
+  var earlier: Extent? = none
   loop {
-    size = file.size()
-
-    // Writers take turns, so only the last record can be unfinished.
-    last = last_start(file, known, size) catch io.Error { reason: :changed, .. } { continue }
-    if last is some(start) and is_marked(file, start) { return Extent { settled: start, size } }
-
-    // Its writer is gone, but may have written the rest after the size was read.
-    if file.size() == size { return Extent { settled: size, size } }
+    latest = look(file, known) catch io.Error { reason: :changed, .. } { none }
+    if latest is some(found) and (found.settled < found.size or latest == earlier) { return found }
+    earlier = latest
   }
+}
+
+// Returns none if the log changed meanwhile.
+fn look(file: io.File, known: Size) -> Extent? {
+  size = file.size()
+
+  // Writers take turns, so only the last record can be unfinished.
+  if last_start(file, known, size) is some(start) and is_marked(file, start) {
+    return Extent { settled: start, size }
+  }
+
+  // Its writer is gone, but may have written the rest after the size was read.
+  if file.size() == size { Extent { settled: size, size } } else { none }
 }
 
 const search_step = 4096
