@@ -12,11 +12,18 @@ import ./frame
 
 // Marks the record that's about to begin at `position`, until `file` is closed.
 pub fn mark(file: io.File, position: Size) {
+  claim if succeeds { Disk.lock(file.handle, position, 1, :shared) returned :done }
+
   // It only has to be seen. A shared lock is the kind that a file open for reading can take.
   if Disk.lock(file.handle, position, 1, :shared) is :failed(reason) { fail file.error(reason) }
 }
 
 fn is_marked(file: io.File, position: Size) -> Bool {
+  claim if succeeds {
+    last Disk.is_locked(file.handle, position, 1) returned answer
+      and answer == if result { :locked } else { :unlocked }
+  }
+
   match Disk.is_locked(file.handle, position, 1) {
     :locked => true
     :unlocked => false
@@ -27,6 +34,10 @@ fn is_marked(file: io.File, position: Size) -> Bool {
 // The bytes before `settled` are final. Those from there to `size` have a live writer.
 pub data Extent { settled: Size, size: Size } where settled <= size
 
+spec fn times_seen(found: Extent) -> Int {
+  look.calls.count(call => call.result is some(some(seen)) and seen == found)
+}
+
 // `known` is how much of the log was found to be settled earlier.
 pub fn extent(file: io.File, known: Size) -> Extent {
   // A record is only called unfinished if its writer was found alive.
@@ -34,10 +45,19 @@ pub fn extent(file: io.File, known: Size) -> Extent {
     is_marked(position: result.settled) returned true
   }
 
+  // It's only called finished or abandoned if two looks have found no writer.
+  claim if succeeds {
+    last look(known: known) returned some(found) and found == result
+  }
+
+  claim if succeeds and result.settled == result.size { times_seen(result) >= 2 }
+
   // One look can be fooled. A writer may take its bytes back after the size was read, and the next
   // may put as many there just after the mark was asked for. That can't spoil two looks.
   var earlier: Extent? = none
   loop {
+    invariant if earlier is some(found) { times_seen(found) >= 1 }
+
     latest = look(file, known) catch io.Error { reason: :changed, .. } { none }
     if latest is some(found) and (found.settled < found.size or latest == earlier) { return found }
     earlier = latest
@@ -46,6 +66,21 @@ pub fn extent(file: io.File, known: Size) -> Extent {
 
 // Returns none if the log changed meanwhile.
 fn look(file: io.File, known: Size) -> Extent? {
+  // Everything is only called settled if nothing has begun, or if the last record to begin was
+  // found unmarked, and the size was the same both before and after that.
+  claim if succeeds and result is some(found) and found.settled == found.size {
+    last_start(from: known, to: found.size) returned none
+      or any last_start(_, from, to) returned some(start) {
+        from == known and to == found.size and is_marked(position: start) returned false
+      }
+  }
+
+  claim before is_marked(_, _) { io.File.size returned _ }
+  claim if succeeds and result is some(found) and found.settled == found.size {
+    every io.File.size returned size { size == found.size }
+      and after is_marked returned _ { io.File.size returned _ }
+  }
+
   size = file.size()
 
   // Writers take turns, so only the last record can be unfinished.
@@ -61,6 +96,13 @@ const search_step = 4096
 
 fn last_start(file: io.File, from: Size, to: Size) -> Size? {
   claim if succeeds and result is some(start) { start < to }
+  claim every log: List<u8> {
+    if succeeds and io.holds(file.name, log) and to <= log.size {
+      (result is none
+          or (result is some(start) and from <= start and log[start] == frame.start_mark))
+        and every at in max(from, (result else -1) + 1)..to { log[at] != frame.start_mark }
+    }
+  }
 
   var end = to
   while end > from {

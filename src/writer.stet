@@ -40,7 +40,13 @@ pub fn record(path: Path, movement: Movement, wait: Duration, dribble: Duration?
   }
 
   // Readers can tell that it's alive before they can see its first byte.
-  claim before io.Appender.add(_, _) { in_flight.mark returned _ }
+  claim before io.Appender.add(_, _) {
+    any io.open_appender returned turn {
+      any in_flight.mark(file, position) returned _ {
+        file.name == turn.file.name and position == turn.size
+      }
+    }
+  }
 
   // What it flushes is one frame of this movement if the search found nothing, and else no more.
   claim before io.Appender.sync(turn) {
