@@ -4,12 +4,45 @@ import ./movements { Record }
 
 // For each pilot who is aboard, the latest record that put them there. The keys are `name_key`s, so
 // a pilot is on one ship at most, however the name was capitalized.
-pub type Board { aboard: Map<Text, Record> }
+pub type Board {
+  aboard: Map<Text, Record>,
+  pub readonly history: ProofOnly<List<Record>> = proof_only([]),  // every record so far, in order
+}
+  claim every at, record in @history {
+    if still_holds(@history, at) { @aboard.get(pilot_of(record)) == record }
+  }
+  claim every pilot, record in @aboard {
+    pilot == pilot_of(record) and is_current(@history, record)
+  }
 
-pub fn Board.new() -> Board { Board { aboard: Map() } }
+spec fn pilot_of(record: Record) -> Text { name_key(record.movement.pilot) }
+
+// Whether this record put its pilot on a ship, and all that they've done since is to leave others.
+spec fn still_holds(history: [Record], at: Int) -> Bool {
+  0 <= at < history.size
+    and history[at].movement.kind is not :departure
+    and every later in at + 1..history.size {
+      if pilot_of(history[later]) == pilot_of(history[at]) {
+        history[later].movement.kind is :departure
+          and name_key(history[later].movement.ship) != name_key(history[at].movement.ship)
+      }
+    }
+}
+
+spec fn is_current(history: [Record], record: Record) -> Bool {
+  any at in 0..history.size { history[at] == record and still_holds(history, at) }
+}
+
+pub fn Board.new() -> Board {
+  claim result.history.is_empty()
+
+  Board { aboard: Map() }
+}
 
 pub fn Board.apply(edit self, record: Record) {
   spec own_key = name_key(record.movement.pilot)
+
+  claim @history == old @history + [record]
 
   // A boarding or a berthing puts the pilot on that ship.
   claim if record.movement.kind is not :departure { @aboard.get(own_key) == record }
@@ -29,6 +62,7 @@ pub fn Board.apply(edit self, record: Record) {
     if other != own_key { @aboard.get(other) == (old @aboard).get(other) }
   }
 
+  @history = proof_only(@history + [record])
   pilot = name_key(record.movement.pilot)
   match record.movement.kind {
     :boarding | :berthing => @aboard[pilot] = record
@@ -44,5 +78,11 @@ fn is_same_ship(a: Record, b: Record) -> Bool {
 
 // The latest record of each pilot who is aboard, in order of their names.
 pub fn Board.rows(self) -> List<Record> {
+  // They're all of the pilots who are aboard and no others, each once.
+  claim every record: Record { result.has(record) == is_current(@history, record) }
+  claim every i in 0..result.size {
+    every j in 0..i { pilot_of(result[j]) != pilot_of(result[i]) }
+  }
+
   @aboard.entry_list().sorted_by(entry => entry.key[..]).map(entry => entry.value)
 }

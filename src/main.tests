@@ -6,7 +6,7 @@ import server/scenarios {
   start_command, wait, HostProcess, write_file,
 }
 import ./frame
-import ./movements
+import ./movements { Kind }
 import ./samples { sample, with_forged_remark }
 
 fn at_station(scene: fn()) { scenarios.run(main, autostart: false, scene) }
@@ -323,6 +323,46 @@ test "aboard shows who is on which ship, even past damage" with scenarios {
 
         """,
       stderr: "harborlog: DAMAGE at byte 298 (4 bytes): not a readable record\n",
+    }
+  })
+}
+
+type Pilot = ann | bo | cy
+type Ship = skua | tern
+type Fate = whole | torn | damaged
+data Written { kind: Kind, pilot: Pilot, ship: Ship, fate: Fate }
+type Shift = List<Written> where it.size <= 12
+
+// The pilot and the ship in each row of the last board that was printed.
+fn rows_in(output: Str) -> List<Text> {
+  lines = output.lines()
+  top = lines.find_last_where(line => line.starts_with("PILOT") or line == "No pilot is aboard.")
+  rows = lines[(top else panic("no board")) + 1..]
+  rows[..rows.find("") else rows.size].map(row => row.words().list()[..2].join(" "))
+}
+
+test "aboard and the live view print the pilots who are aboard, and no others" (shift: Shift)
+    with scenarios {
+  at_station(() => {
+    var log = List<u8>(), ships: [Ship?; 3] = [none, none, none]
+    write_file("log", log)
+    view = start_command("watch log")
+    for number, Written { kind, pilot, ship, fate } in shift {
+      var bytes = sample("m{number}", kind, pilot.name, ship.name).framed()
+      match fate {
+        :torn => bytes.truncate(bytes.size - 1)
+        :damaged => bytes[30] ^= 1
+        :whole if kind != :departure => ships[Int(pilot)] = ship
+        :whole => if ships[Int(pilot)] == ship { ships[Int(pilot)] = none }
+      }
+
+      log.append(bytes)
+      write_file("log", log)
+      wait(2s)
+
+      expected = Pilot.all.filter_map(each => ships[Int(each)].map(on => "{each.name} {on.name}"))
+      expect rows_in(run_command("aboard log").stdout) == expected
+      expect rows_in(view.stdout()) == expected
     }
   })
 }

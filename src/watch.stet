@@ -28,6 +28,13 @@ type View {
 }
 
 fn View.apply(edit self, event: Event) {
+  // The board has had every record since the log's start, and nothing else.
+  claim @pilots.history == match event {
+    :from_the_start => []
+    :entry(Entry { finding: :record(record), .. }) => old @pilots.history + [record]
+    :entry(_) => old @pilots.history
+  }
+
   :entry(entry) = event else {
     self = View {}
     return
