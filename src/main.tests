@@ -425,6 +425,61 @@ test "behind a stalled writer, another gives up in time, and gets in once that's
   })
 }
 
+type Stage = partway | written | flushing
+
+test "nothing is confirmed if the log is renamed, removed or replaced during the write"
+    with scenarios {
+  at_station(() => {
+    write_file("log", "")
+    stage = each(Stage.partway, :written, :flushing)
+    if stage == :flushing { set_disk_fault(:slow(5s)) }
+    pauses = if stage == :flushing { "" } else { "--dribble 5s" }
+    process = start_command("{boarding("a1")} {pauses}")
+    expect scenarios.becomes_true(5m, () => {
+      if stage == :partway { log_size() > 0 } else { (read_file("log") else "").ends_with("\n") }
+    })
+
+    set_disk_fault(:ok)
+    main_host().run_function(() => match each(0..3) {
+      0 => io.rename("log", "log.old", durable: false)
+      1 => io.remove("log", durable: false)
+      else => io.save("log", "", durable: false)
+    })
+
+    expect process.wait_for_exit(5m) == 3 and process.stdout() == ""
+    expect run_command(boarding("a1")) == CommandResult { stdout: "confirmed a1 at byte 0\n" }
+  })
+}
+
+test "a writer that has waited for its turn adds to the file that has the name now" with scenarios {
+  at_station(() => {
+    stalled = start_slow_writer("a1")
+    next = start_command(boarding("a2"))
+    wait(1s)
+    main_host().run_function(() => io.rename("log", "log.old"))
+    stalled.signal(:kill)
+    expect next.wait_for_exit(1s) == 0 and ids_listed() == ["a2"]
+  })
+}
+
+test "a reader that's frozen at any point holds up no writer" with scenarios {
+  at_station(() => {
+    write_file("log", concat([sample("a").framed(), sample("b").framed()[..30]]))
+    command = each("list log", "aboard log", "check log")
+    operation = each(1..=20)
+    (read, added) = sim.pause_at_file_operation(
+      operation,
+      1m,
+      () => run_command(command),
+      _ => run_command("{boarding("b")} --wait 0s"),
+    )
+
+    if operation == 20 { expect added is none }  // So no operation was left out.
+    expect read.exit_code == 0
+    if added is some(result) { expect result.stdout == "confirmed b at byte 180\n" }
+  })
+}
+
 test "aboard shows who is on which ship, even past damage" with scenarios {
   at_station(() => {
     write_file("log", "")

@@ -39,6 +39,9 @@ pub fn record(path: Path, movement: Movement, wait: Duration, dribble: Duration?
     }
   }
 
+  // It waits for other writers no longer than it was told to.
+  claim before io.open_appender(_, _, limit) { limit == wait }
+
   // Readers can tell that it's alive before they can see its first byte.
   claim before io.Appender.add(_, _) {
     any io.open_appender returned turn {

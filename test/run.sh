@@ -54,3 +54,38 @@ expect_exit 0 "$PROGRAM" add log boarding --id b1 --pilot Bo --ship Tern
 expect_text out 'already recorded'
 expect_exit 0 "$PROGRAM" check log
 expect_text out '2 movements, 1 fragment, 0 damaged stretches'
+
+# Ctrl-Z doesn't suspend a writer. The kernel drops that signal for an orphaned process group, so
+# Python gives the writer a group of its own, as a shell does.
+python3 - <<'PYTHON'
+import os, signal, subprocess, time
+size = os.path.getsize("log")
+command = "add log berthing --id z1 --pilot Bo --ship Tern --dribble 500ms".split()
+writer = subprocess.Popen(
+    [os.environ["PROGRAM"], *command], stdout=subprocess.PIPE, preexec_fn=os.setpgrp
+)
+try:
+    while os.path.getsize("log") == size and writer.poll() is None:
+        time.sleep(0.01)
+    writer.send_signal(signal.SIGTSTP)
+    printed, _ = writer.communicate(timeout=30)
+    assert (writer.returncode, printed) == (0, b"confirmed z1 at byte %d\n" % size)
+finally:
+    writer.kill()
+PYTHON
+
+has_grown_past() { [ "$(wc -c < log)" -gt "$1" ]; }
+
+# A writer whose log is renamed or removed under it confirms nothing.
+for interference in 'mv log log.old' 'rm log'; do
+  size=$(wc -c < log)
+  "$PROGRAM" add log departure --id r1 --pilot Bo --ship Tern --dribble 2s > out 2> err &
+  writer=$!
+  eventually has_grown_past "$size"
+  $interference
+  code=0
+  wait "$writer" || code=$?
+  [ "$code" = 3 ] && [ ! -s out ] || { echo "after $interference: $code $(cat out)"; exit 1; }
+  expect_text err 'not confirmed'
+  : > log
+done
