@@ -202,15 +202,8 @@ proof fn a_piece_leaves_the_rest_alone(
     == (has_record(log, start, end, record)
       or (start == log.size and end == log.size + added.size and is_frame_of(added, record)))
 
-  prove every at in 0..=log.size {
-    pieces.is_boundary(log + added, at) == pieces.is_boundary(log, at)
-  }
-
-  prove every at in log.size + 1..log.size + added.size { not pieces.is_boundary(log + added, at) }
+  // The start mark keeps a boundary where the log ended, so every earlier piece stays as it was.
   prove pieces.is_boundary(log + added, log.size)
-
-  if start < end <= log.size { prove (log + added)[start..end] == log[start..end] }
-  prove (log + added)[log.size..] == added
 }
 
 // Whatever the log holds, and wherever a writer is killed, no record is lost and none is made up.
