@@ -23,11 +23,13 @@
 
 ## Other rules that a user would notice
 - `add` ignores Ctrl-Z, so that nobody suspends it by accident while it has the lock.
+- `add` confirms nothing if the log is renamed, removed or replaced during its write. A writer that
+  was still waiting for its turn adds to the file that has the name by then.
 - The order of the log decides who is aboard, and not the times in it. A movement that's first
   written by a late retry counts as happening then.
 - No movement is refused for what the board says. A boarding or a berthing puts the pilot on that
   ship and off any other, and a departure from a ship that they aren't on changes nothing.
 - On the board, names match whatever their case and the spaces around them. A retry has to match
-  exactly.
+  exactly, however the log's JSON spells the text.
 - `watch` keeps running while the log is missing or unreadable, and says so. It reads the log again
   from the start if it's replaced, cut or restored, and mentions a slow writer after a second.

@@ -37,7 +37,7 @@ had. Everyone who adds needs permission to write the file, and a new one follows
   digits and a space each, the payload as JSON, and LF. JSON escapes RS and LF, so a reader finds its
   footing at the next RS. The beginning of a record is a *fragment*, and anything else is *damage*.
 - **Writing.** A writer takes an flock on the log, looks for its id, appends, flushes, unlocks and
-  confirms. With a million movements, that takes about 0.2 s.
+  confirms. With a million movements, that takes about 0.1 s.
 - **Unfinished or abandoned?** A writer also locks its record's first byte until the flush is over,
   and the kernel drops that lock if it dies. Readers ask whether that byte is locked, so they need
   no timeout, and hold nobody up.
@@ -49,37 +49,62 @@ had. Everyone who adds needs permission to write the file, and a new one follows
 
 ## What's proved
 
-- A framed movement reads back as itself. A frame that's cut short anywhere is judged a fragment,
-  and a frame with one changed byte is judged damaged. If that byte has become RS or LF, the frame
-  is cut in two first, and what's reported then is only tested.
-- When bytes are cut into pieces, each record among them is a piece by itself, whatever is around
-  it. No record begins inside another or inside its fragment. This needs a payload with no RS or
-  LF, which is checked on every write.
-- `add` confirms only after a flush that follows its last write. It writes only if a search for the
-  id found nothing, and otherwise confirms only if what it found is the same movement. The search
-  itself, and what a flush survives, are only tested.
-- Reading the log changes no file and takes no lock. A record is only called unfinished if its
-  first byte was found locked. That a live writer's record is never called abandoned is only tested.
-- A boarding or a berthing puts the pilot on that ship, a departure from it takes them off, and
-  nobody else moves. Matching names and printing the board are only tested.
+The numbers are those of the rules in NOTES.md. What's proved about a file supposes that the part
+being read doesn't change meanwhile, and that calls return. The kernel's locks and flushes, and
+Stet's libraries for files, JSON and Unicode, are taken on trust.
+
+1. `add` confirms only after a flush that follows its last write. By then it has added one frame of
+   the movement that it was given, or found that same movement in the log. Adding a frame, or any
+   beginning of one, to any log loses no record and makes up none. Readers change no file, and a
+   writer only appends, or takes back its own bytes. What a flush survives is only tested.
+2. `add` writes only if a search of the whole log, during its turn, found no record with the id.
+   The search finds one exactly when a reader would list one. That rests on a quick test for the id,
+   which readers apply to every record too, and which is checked on every write. That no spelling
+   of an id in JSON fails it is only tested.
+3. A writer locks the byte where its record will begin before it writes. A reader calls a record
+   unfinished only if it found that byte locked. It takes in the log's last record or fragment only
+   if it twice found the byte unlocked, with the log's size the same before and after. That these
+   looks are enough while writers come and go is only tested. A frame that's cut short anywhere is
+   judged a fragment.
+4. A framed movement reads back as itself, and no record begins inside it or inside its fragment.
+   This needs a payload with no RS or LF, which is checked on every write.
+5. The entries that a reader makes cover the settled part of the file in order, with no gap or
+   overlap, however its windows fall. Each record and fragment is what the file has at that
+   position, and none lies in what's called damage. A frame with one changed byte is judged damaged.
+   If that byte has become RS or LF it cuts the frame in two, and the part that has it is no
+   fragment, unless it's the last byte. Handing the entries on and printing them are only tested,
+   and so is that the live view resumes between two pieces, and notices a log that's replaced.
+6. After any series of records, the board's rows are exactly the pilots whose latest boarding or
+   berthing has no later departure from that ship, each once and with that record. Matching names,
+   giving the board each record of the log, and printing it are only tested.
+7. Readers take no lock, and a writer asks for its lock with the limit in `--wait`. That it then
+   gives up in time is only tested.
 
 ## What's only tested
 
-On a simulated machine, writers run at once under kills, power cuts and disk errors, and nothing
-confirmed may be lost or repeated. Tests there also cover reading a file in windows, the positions
-of damage, stalled writers and the live view. The scripts in test/ run the drill, a frozen writer
-and a million movements on a real disk.
+On a simulated machine, writers run at once under kills, power cuts and disk errors. Nothing
+confirmed may be repeated, and nothing may be lost outside the first of the limits below. Writers
+also act between any two of a reader's calls, and readers are frozen at each of theirs. Other tests
+cover the exact report for a changed byte, stalled writers, a log that's renamed, removed or
+replaced during a write, and the boards that `aboard` and `watch` print.
+
+The scripts in test/ run the drill, a frozen writer, Ctrl-Z, a log that's moved and a million
+movements on a real disk. The code and the claims share one description of a frame's header, so
+Python also reads and writes logs there by the description above.
 
 ## Limits
 
 - If the disk fails a flush, the writer takes its own unconfirmed bytes back. If it can't, because
   that fails too, it's killed just then, or a killed writer left them, they still read as good.
-  They and the next 4 KB may then be lost at a restart, even if confirmed since. So after a disk
-  error, copy the log to a new file on a sound disk, and use that.
-- Damage that leaves just what a killed writer could have, as when someone cuts the log short, is
-  reported as a fragment.
+  They, and any record that begins in the next 4 KB, may then be lost even if confirmed since, at a
+  restart or whenever the system drops them from memory. So after a disk error, copy the log at once
+  to a new file on a sound disk, and use that. If it's too late, `check` shows the zeros that are
+  left as damage, and the lost movements can be added again with their ids.
+- Damage that leaves just what writers could have is taken for that. So a log that's cut short ends
+  in a fragment, and a record whose last byte has become RS is two fragments. A stray LF completes
+  a fragment that lacked only that.
 - While the disk is refusing writes, a reader could take a live writer's record for a finished or an
   abandoned one. That needs two writers to take their bytes back, and the next to put as many there,
-  each time between two of the reader's system calls. A later reading is right.
+  each time within a few of the reader's system calls. A later reading is right.
 - `watch` doesn't notice damage to a part that it has already read. `check` does.
 - The log has to be on a local disk. A reader holds the longest line of it in memory.

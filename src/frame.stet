@@ -111,7 +111,7 @@ pub spec fn inside(piece: [u8]) -> [u8] {
   if piece.size > header_size { piece[header_size..piece.size - 1] } else { [] }
 }
 
-// Whether the bytes begin with a start mark, and have no other mark before their last byte.
+// Whether the bytes begin with a start mark, and their only other mark is an end mark last.
 pub spec fn is_marked_once(bytes: [u8]) -> Bool {
   every at, byte in bytes {
     (byte == start_mark) == (at == 0) and (byte != end_mark or at == bytes.size - 1)

@@ -36,6 +36,7 @@ pub fn Record.framed(self) -> List<u8> {
   frame.encode(payload)
 }
 
+// Whether a reader takes the payload for this record.
 pub spec fn says(payload: [u8], record: Record) -> Bool {
   is_utf8(payload)
     and json.means(payload, record)
