@@ -1,4 +1,5 @@
 // These tests run the real main on a simulated machine.
+import file_details
 import sim
 import tasks
 import server/scenarios {
@@ -200,6 +201,21 @@ test "the first movement of a new log outlasts a kill and a power cut" with scen
     if first.exit_code != 0 { expect run_command(boarding("a1")).exit_code == 0 }
     power_loss()
     expect ids_listed() == ["a1"]
+  })
+}
+
+test "a log that's created through a link outlasts a power cut" with scenarios {
+  at_station(() => {
+    main_host().run_function(() => {
+      io.make_folders("store")
+      file_details.make_symlink("store/real", "log")
+      io.sync(".")
+    })
+
+    expect run_command(boarding("a1")).exit_code == 0
+    expect run_command(boarding("a2")).exit_code == 0
+    power_loss()
+    expect ids_listed() == ["a1", "a2"]
   })
 }
 
