@@ -219,6 +219,56 @@ test "a log that's created through a link outlasts a power cut" with scenarios {
   })
 }
 
+// The ways in which the name `log` can lead to a file that isn't there yet.
+type Route = direct | link_beside | link_elsewhere | two_links | linked_folder
+
+fn lay_out(route: Route) {
+  main_host().run_function(() => {
+    io.make_folders("store")
+    io.make_folders("between")
+    match route {
+      :direct => {}
+      :link_beside => file_details.make_symlink("real", "log")
+      :link_elsewhere => file_details.make_symlink("store/real", "log")
+      :two_links => {
+        file_details.make_symlink("between/next", "log")
+        file_details.make_symlink("../store/real", "between/next")
+      }
+      :linked_folder => {
+        file_details.make_symlink("between/folder/real", "log")
+        file_details.make_symlink("../store", "between/folder")
+      }
+    }
+
+    io.sync(".")
+    io.sync("between")
+  })
+}
+
+// What happens to the writer that creates the log.
+type Creator = finishes | killed_partway | killed_before_its_flush
+
+test "what's confirmed outlasts a power cut, however the log is reached and was created"
+    with scenarios {
+  at_station(() => {
+    lay_out(each(Route.all))
+    creator = each(Creator.all)
+    if creator != :finishes {
+      killed = start_command("{boarding("a1")} --dribble 1s")
+      expect scenarios.becomes_true(5m, () => {
+        written = main_host().run_function(() => io.read("log") catch _ { [] })
+        if creator == :killed_partway { written.size > 0 } else { written.ends_with("\n") }
+      })
+
+      killed.signal(:kill)
+    }
+
+    expect run_command(boarding("a1")).exit_code == 0
+    power_loss()
+    expect ids_listed() == ["a1"]
+  })
+}
+
 test "after one failed write or flush, the retry outlasts a power cut" with scenarios {
   at_station(() => {
     changes_that_work = each(0..8)
