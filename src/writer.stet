@@ -1,5 +1,6 @@
 // Adds movements to the log. Writers take turns by an flock on the log itself, which the kernel
 // releases when its holder dies. A writer never repairs or removes what an earlier one left.
+import file_details
 import io
 import json
 import tasks
@@ -25,6 +26,7 @@ pub fn record(path: Path, movement: Movement, wait: Duration, dribble: Duration?
     io.open_appender,
     io.Appender.add,
     io.Appender.sync,
+    io.sync_parent,
     in_flight.mark,
   ]
 
@@ -69,6 +71,7 @@ pub fn record(path: Path, movement: Movement, wait: Duration, dribble: Duration?
   // The turn isn't `append_only`, so it takes back its own bytes if the disk refuses them. Bytes
   // whose flush failed would still read back, and a retry would confirm what isn't on the disk.
   var turn = io.open_appender(path, wait: wait)
+  sync_name_behind_link(path)
   earlier = find(turn.file, turn.size, movement.id)
   position = earlier?.position else turn.size
   if earlier is some(found) {
@@ -82,6 +85,13 @@ pub fn record(path: Path, movement: Movement, wait: Duration, dribble: Duration?
   // A retry flushes too, since the first writer may have been killed before its own flush.
   turn.sync()
   Receipt { position, was_there: earlier is not none }
+}
+
+// A turn flushes the folder that `path` is in. If that's a link, the log's own name is in another.
+// Every writer does this, since the one that created the log may have been killed before it could.
+fn sync_name_behind_link(path: Path) {
+  target = file_details.resolve_link(path)
+  if target.display() != path.display() { io.sync_parent(target) }
 }
 
 // One small write is over too soon for a kill to land in it, so a drill has its writers do this.
