@@ -673,6 +673,20 @@ test "off a terminal, the live view prints each entry once, and the board when i
   })
 }
 
+test "the live view loses nothing from a backup that's copied back in parts" with scenarios {
+  at_station(() => {
+    write_file("log", "")
+    view = start_command("watch log", has_terminal: true)
+    backup = concat([sample("a").framed(), sample("b", pilot: "Bo", ship: "Tern").framed()])
+    write_file("log", backup[..200])
+    wait(2s)
+    write_file("log", backup)
+    wait(2s)
+    expect screen(view).contains("2 movements, 0 fragments, 0 damaged stretches")
+    expect screen(view).contains("Bo     Tern")
+  })
+}
+
 test "a drill won't touch a log that exists" with scenarios {
   at_station(() => {
     write_file("log", sample("a").framed())
