@@ -1,6 +1,7 @@
 // Reads the log while writers add to it.
 import io
 import ./in_flight { Extent }
+import ./pieces
 import ./scan { Entry }
 
 // Visits all that's settled. A record that's still being written is left out.
@@ -50,6 +51,13 @@ pub fn Follower.catch_up<E>(edit self, path: Path, visit: fn(Event) fails E | io
     (start == 0 or start == (old @bookmark)?.position)
       and last in_flight.extent returned found
       and end == found.settled
+  }
+
+  // It never goes on from the middle of a piece, which would make wreckage of a good record.
+  claim before scan.each_entry(file, start, end) {
+    every log: List<u8> {
+      if io.holds(file.name, log) and end <= log.size { pieces.is_boundary(log[..end], start) }
+    }
   }
 
   claim if succeeds {

@@ -50,6 +50,25 @@ test "a follower that looks after every write sees each entry once, as it ends u
   expect seen == read_afresh()
 }
 
+test "a follower agrees with a fresh reading of a log that's copied in, in parts of any size" (
+  is_torn: [Bool; 6],
+  parts: List<u8>,
+) {
+  var backup = List<u8>()
+  for number, torn in is_torn {
+    bytes = sample("m{number}").framed()
+    backup.extend(if torn { bytes[..bytes.size - 1 - 29 * number] } else { bytes[..] })
+  }
+
+  var follower = Follower.new(), seen = List<Entry>(), copied: Size = 0
+  for size in parts {
+    copied = min(copied + Int(size), backup.size)
+    Fs.files["log"] = copy backup[..copied]
+    _ = follow(edit follower, edit seen)
+    expect seen == read_afresh()
+  }
+}
+
 test "a follower starts again if the log is replaced, cut or written over" {
   io.save("log", concat([sample("a").framed(), sample("b").framed()]))
   var follower = Follower.new(), seen = List<Entry>()
