@@ -1,5 +1,6 @@
 // Reads the log while writers add to it.
 import io
+import ./frame
 import ./in_flight { Extent }
 import ./pieces
 import ./scan { Entry }
@@ -71,19 +72,37 @@ pub fn Follower.catch_up<E>(edit self, path: Path, visit: fn(Event) fails E | io
 
   // The bookmark is put back only at the end. So after a failure partway, the next call starts
   // again, and doesn't pass an entry twice.
-  var start: Size = 0
+  var known: Size? = none
   if @bookmark.take() is some(bookmark) and bookmark.still_stands(file, stat) {
-    start = bookmark.position
+    known = bookmark.position
+  }
+
+  extent = in_flight.extent(file, known else 0)
+  var start: Size = 0
+  if known is some(position) and is_between_pieces(file, position, extent.settled) {
+    start = position
   } else {
     visit(:from_the_start)
   }
 
-  extent = in_flight.extent(file, start)
-  if extent.settled < start { fail file.error(:changed) }
   tail = tail_before(file, extent.settled) else fail file.error(:changed)
   scan.each_entry(file, start, extent.settled, entry => visit(:entry(entry)))
   @bookmark = Bookmark { stat, position: extent.settled, tail }
   extent
+}
+
+// A program that copies a log in holds no mark, so what was taken for a fragment may have grown.
+fn is_between_pieces(file: io.File, position: Size, end: Size) -> Bool {
+  claim if succeeds and result { position <= end }
+  claim every log: List<u8> {
+    if succeeds and io.holds(file.name, log) and position <= end <= log.size {
+      result == pieces.is_boundary(log[..end], position)
+    }
+  }
+
+  if position == 0 or position >= end { return position <= end }
+  pair = file.read_exact(position - 1, 2) else fail file.error(:changed)
+  pair[0] == frame.end_mark or pair[1] == frame.start_mark
 }
 
 fn Bookmark.still_stands(self, file: io.File, stat: io.Stat) -> Bool {
