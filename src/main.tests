@@ -687,6 +687,22 @@ test "the live view loses nothing from a backup that's copied back in parts" wit
   })
 }
 
+test "the live view notices a restore that only mends an early record" with scenarios {
+  at_station(() => {
+    var backup = sample("b", pilot: "Bo", ship: "Tern").framed()
+    for number in 0..100 { backup.append(sample("a{number}").framed()) }
+    var damaged = copy backup
+    damaged[30] ^= 1
+    write_file("log", damaged)
+    view = start_command("watch log", has_terminal: true)
+    expect shows_soon(view, "DAMAGE at byte 0", 2s)
+
+    main_host().run_function(() => io.open_to_write("log").write_at(0, backup))
+    expect shows_soon(view, "101 movements, 0 fragments, 0 damaged stretches", 2s)
+    expect screen(view).contains("Bo     Tern")
+  })
+}
+
 test "a drill won't touch a log that exists" with scenarios {
   at_station(() => {
     write_file("log", sample("a").framed())
