@@ -69,6 +69,48 @@ test "a follower agrees with a fresh reading of a log that's copied in, in parts
   }
 }
 
+// What can become of a log between two looks. A number picks a byte, or an earlier state.
+type Change = add_record | change_byte(u16) | cut(u16) | restore(u8)
+type Changes = List<Change> where it.size <= 12
+
+// A follower can't add to an entry that it has passed on, so its damage may come in several.
+fn with_damage_joined(entries: [Entry]) -> List<Entry> {
+  var joined = List<Entry>()
+  for entry in entries {
+    if entry.finding is :damage and joined.last()?.finding == some(:damage) {
+      joined[joined.size - 1].size += entry.size
+    } else {
+      joined.push(entry)
+    }
+  }
+
+  joined
+}
+
+test "whatever is done to the log in place, a follower agrees with a fresh reading" (
+  changes: Changes,
+) {
+  var log = List<u8>()
+  for number in 0..100 { log.append(sample("old{number}").framed()) }
+  Fs.files["log"] = log
+  var follower = Follower.new(), seen = List<Entry>(), backups = List<List<u8>>()
+  _ = follow(edit follower, edit seen)
+
+  for number, change in changes {
+    backups.push(log)
+    match change {
+      :add_record => log.append(sample("new{number}").framed())
+      :change_byte(at) => if not log.is_empty() { log[Int(at) % log.size] ^= 1 }
+      :cut(count) => log.truncate(log.size - Int(count) % (log.size + 1))
+      :restore(which) => log = backups[Int(which) % backups.size]
+    }
+
+    Fs.files["log"] = log
+    _ = follow(edit follower, edit seen)
+    expect with_damage_joined(seen) == read_afresh()
+  }
+}
+
 test "a follower starts again if the log is replaced, cut or written over" {
   io.save("log", concat([sample("a").framed(), sample("b").framed()]))
   var follower = Follower.new(), seen = List<Entry>()
