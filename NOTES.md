@@ -32,4 +32,5 @@
 - On the board, names match whatever their case and the spaces around them. A retry has to match
   exactly, however the log's JSON spells the text.
 - `watch` keeps running while the log is missing or unreadable, and says so. It reads the log again
-  from the start if it's replaced, cut or restored, and mentions a slow writer after a second.
+  from the start if it's replaced, cut, damaged or restored, and mentions a slow writer after a
+  second.

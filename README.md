@@ -106,5 +106,6 @@ Python also reads and writes logs there by the description above.
 - While the disk is refusing writes, a reader could take a live writer's record for a finished or an
   abandoned one. That needs two writers to take their bytes back, and the next to put as many there,
   each time within a few of the reader's system calls. A later reading is right.
-- `watch` doesn't notice damage to a part that it has already read. `check` does.
+- `watch` takes a checksum of the whole log at each look, which is at least once a second. With a
+  million movements, that's about 25 ms. While a backup is being copied in, it shows the part so far.
 - The log has to be on a local disk. A reader holds the longest line of it in memory.

@@ -1,4 +1,5 @@
 // Reads the log while writers add to it.
+import crc
 import io
 import ./frame
 import ./in_flight { Extent }
@@ -27,11 +28,9 @@ pub fn read_all<E>(path: Path, visit: fn(Entry) fails E | io.Error) -> Extent {
 // Reads the log a little at a time as it grows.
 pub type Follower { bookmark: Bookmark? }
 
-// `tail` is the last bytes before `position`. They show whether the log has been written over, as
-// by a restore from a backup.
-data Bookmark { stat: io.Stat, position: Size, tail: List<u8> }
-
-const tail_size = 4096
+// `checksum` is of all the bytes before `position`. It shows whether they've been damaged or
+// restored since, which neither the log's size nor its time can be trusted to.
+data Bookmark { stat: io.Stat, position: Size, checksum: u32 }
 
 pub type Event =
   | from_the_start  // Forget any earlier entries.
@@ -72,22 +71,21 @@ pub fn Follower.catch_up<E>(edit self, path: Path, visit: fn(Event) fails E | io
 
   // The bookmark is put back only at the end. So after a failure partway, the next call starts
   // again, and doesn't pass an entry twice.
-  var known: Size? = none
-  if @bookmark.take() is some(bookmark) and bookmark.still_stands(file, stat) {
-    known = bookmark.position
-  }
+  var known = @bookmark.take()
+  if known is some(bookmark) and not bookmark.still_stands(file, stat) { known = none }
+  extent = in_flight.extent(file, known?.position else 0)
 
-  extent = in_flight.extent(file, known else 0)
-  var start: Size = 0
-  if known is some(position) and is_between_pieces(file, position, extent.settled) {
-    start = position
+  var start: Size = 0, checksum: u32 = 0
+  if known is some(bookmark) and is_between_pieces(file, bookmark.position, extent.settled) {
+    (start, checksum) = (bookmark.position, bookmark.checksum)
   } else {
     visit(:from_the_start)
   }
 
-  tail = tail_before(file, extent.settled) else fail file.error(:changed)
+  // The checksum is taken first, so that the next call notices a change during the visits.
+  checksum = add_to_checksum(checksum, file, start, extent.settled)
   scan.each_entry(file, start, extent.settled, entry => visit(:entry(entry)))
-  @bookmark = Bookmark { stat, position: extent.settled, tail }
+  @bookmark = Bookmark { stat, position: extent.settled, checksum }
   extent
 }
 
@@ -106,10 +104,13 @@ fn is_between_pieces(file: io.File, position: Size, end: Size) -> Bool {
 }
 
 fn Bookmark.still_stands(self, file: io.File, stat: io.Stat) -> Bool {
-  stat.is_same_file(@stat) and tail_before(file, @position) == @tail
+  stat.is_same_file(@stat)
+    and @position <= stat.size
+    and add_to_checksum(0, file, 0, @position) == @checksum
 }
 
-fn tail_before(file: io.File, position: Size) -> List<u8>? {
-  size = min(position, tail_size)
-  file.read_exact(position - size, size)
+fn add_to_checksum(earlier: u32, file: io.File, start: Size, end: Size) -> u32 {
+  var checksum = earlier
+  file.read_with(at: start, max_bytes: end - start, chunk => checksum = crc.crc32(checksum, chunk))
+  checksum
 }
