@@ -703,6 +703,17 @@ test "the live view notices a restore that only mends an early record" with scen
   })
 }
 
+test "a narrow terminal shows that a name is cut, and all of it once it's widened" with scenarios {
+  at_station(() => {
+    write_file("log", sample("a", ship: "Nordic Star").framed())
+    view = start_command("watch log", has_terminal: true)
+    view.resize(12, 24)
+    expect shows_soon(view, "Ann    Nord…", 2s)
+    view.resize(80, 24)
+    expect shows_soon(view, "Ann    Nordic Star", 2s)
+  })
+}
+
 test "a drill won't touch a log that exists" with scenarios {
   at_station(() => {
     write_file("log", sample("a").framed())
