@@ -2,6 +2,7 @@
 import file_details
 import sim
 import tasks
+import unicode
 import server/scenarios {
   CommandResult, read_file_bytes, check_concurrent, main_host, power_loss, read_file, run_command,
   set_disk_fault, start_command, wait, HostProcess, write_file,
@@ -711,6 +712,39 @@ test "a narrow terminal shows that a name is cut, and all of it once it's widene
     expect shows_soon(view, "Ann    Nord…", 2s)
     view.resize(80, 24)
     expect shows_soon(view, "Ann    Nordic Star", 2s)
+  })
+}
+
+fn screen_lines(view: HostProcess) -> List<Text> {
+  screen(view).trim_suffix("\u{1b}[?7h").lines().map(line => copy line.trim_suffix("\r"))
+}
+
+type Columns = Int where 1 <= it <= 120
+
+test "at any width, each line of the live view is whole if it fits, and else marked as cut" (
+  widths: [Columns; 3],
+) with scenarios {
+  at_station(() => {
+    write_file("log", concat([sample("a", pilot: "Åsa", ship: "海王丸").framed(), "junk"]))
+    view = start_command("watch log", has_terminal: true)
+    view.resize(500, 24)
+    wait(2s)
+    whole = screen_lines(view)
+
+    for columns in widths {
+      view.resize(columns, 24)
+      wait(2s)
+      lines = screen_lines(view)
+      expect lines.size == whole.size
+      for i, line in lines {
+        expect unicode.display_width(line) <= columns
+        if unicode.display_width(whole[i]) <= columns {
+          expect line == whole[i]
+        } else {
+          expect line.strip_suffix("…") is some(kept) and whole[i].starts_with(kept)
+        }
+      }
+    }
   })
 }
 
