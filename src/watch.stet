@@ -1,6 +1,7 @@
 // The dispatcher's live view. It redraws a terminal, and prints a running account to anything else.
 import io
 import tasks
+import unicode
 import unix
 import ./board { Board }
 import ./in_flight { Extent }
@@ -48,7 +49,7 @@ fn View.apply(edit self, event: Event) {
 }
 
 // What matters most comes first, since a short terminal loses the end.
-fn View.screen(self, notice: Text?, rows: Int) -> List<Text> {
+fn View.screen(self, notice: Text?, columns: Int, rows: Int) -> List<Text> {
   var lines: List<Text> = ["Harbor log: {@tally.summary()}"]
   if notice is some(text) { lines.push(text) }
   if @latest_damage is some(damage) { lines.push(report.line(damage)) }
@@ -63,7 +64,7 @@ fn View.screen(self, notice: Text?, rows: Int) -> List<Text> {
   lines.append(["", "Newest first:"])
   for i in reverse 0..@recent.size { lines.push(report.line(@recent[i]).replace("\t", "  ")) }
   lines.truncate(max(rows, 1))
-  lines
+  lines.map(line => unicode.truncate(line, columns))
 }
 
 type Dispatcher {
@@ -104,8 +105,12 @@ fn Dispatcher.refresh(edit self, log: Path) {
   }
 
   if @is_terminal {
-    rows = if Terminal.size(:output) is :ok(_, height) and height > 0 { height } else { 24 }
-    screen = @view.screen(notice, rows)
+    (columns, rows) = match Terminal.size(:output) {
+      :ok(width, height) if width > 0 and height > 0 => (width, height)
+      else => (80, 24)
+    }
+
+    screen = @view.screen(notice, columns, rows)
     if screen != @shown { draw(screen) }
     @shown = screen
   } else {
@@ -146,7 +151,7 @@ fn Dispatcher.read(edit self, log: Path) -> Text? {
   none
 }
 
-// Wrapping is off while it draws, so that a long remark can't push the board off the screen. No
+// Wrapping is off while it draws, in case the terminal makes a line wider than it was measured. No
 // mode is left changed, so there's nothing to restore when the program is killed.
 fn draw(lines: [Text]) {
   io.write_stdout("\u{1b}[?7l\u{1b}[H\u{1b}[J{lines.join("\r\n")}\u{1b}[?7h")

@@ -8,7 +8,7 @@ test "a short terminal keeps the warnings, and says that the board is cut" {
     view.apply(:entry(Entry { position: 9, size: 1, finding: :record(record) }))
   }
 
-  expect view.screen("a notice", 7) == [
+  expect view.screen("a notice", 80, 7) == [
     "Harbor log: 60 movements, 0 fragments, 1 damaged stretch",
     "a notice",
     "DAMAGE at byte 7 (2 bytes): not a readable record",
