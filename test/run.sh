@@ -55,6 +55,14 @@ expect_text out 'already recorded'
 expect_exit 0 "$PROGRAM" check log
 expect_text out '2 movements, 1 fragment, 0 damaged stretches'
 
+# The live view doesn't print into the log, where it would report its own lines as damage for ever.
+cp log before
+code=0
+timeout 2 "$PROGRAM" watch log >> log 2> err || code=$?
+cmp log before
+[ "$code" = 2 ]
+expect_text err 'the output would go into the log'
+
 # Ctrl-Z doesn't suspend a writer. The kernel drops that signal for an orphaned process group, so
 # Python gives the writer a group of its own, as a shell does.
 python3 - <<'PYTHON'
