@@ -63,6 +63,22 @@ cmp log before
 [ "$code" = 2 ]
 expect_text err 'the output would go into the log'
 
+# Nor does any other command, by either stream, whatever name the log is reached by. This log has
+# damage, so that there's something to warn of.
+{ cat log; echo junk; } > damaged
+cp damaged before
+ln damaged hard
+ln -s damaged soft
+for command in list aboard check watch drill 'add --id c1 --pilot Cy --ship Skua'; do
+  case $command in add*) kind=boarding ;; *) kind= ;; esac
+  for name in damaged hard soft; do
+    for streams in '>> damaged' '2>> damaged' '>> damaged 2>&1'; do
+      expect_exit 2 sh -c "exec timeout 2 \"\$PROGRAM\" $command $name $kind $streams"
+      cmp damaged before
+    done
+  done
+done
+
 # Ctrl-Z doesn't suspend a writer. The kernel drops that signal for an orphaned process group, so
 # Python gives the writer a group of its own, as a shell does.
 python3 - <<'PYTHON'
