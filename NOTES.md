@@ -22,6 +22,7 @@
 7. A stalled program can't leave me waiting without an answer, and no reader can hold me up.
 
 ## Other rules that a user would notice
+- A command whose output or errors are sent to its own log does nothing, and exits with 2.
 - `add` ignores Ctrl-Z, so that nobody suspends it by accident while it has the lock.
 - `add` confirms nothing if the log is renamed, removed or replaced during its write. A writer that
   was still waiting for its turn adds to the file that has the name by then.

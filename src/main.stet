@@ -171,7 +171,34 @@ fn run_drill(log: Path, options: Drill) -> u8 {
   success
 }
 
+fn Command.log(self) -> Path {
+  match self {
+    :add(log, _) | :list(log, _) | :drill(log, _) => log.path()
+    :aboard(log) | :watch(log) | :check(log) => log.path()
+  }
+}
+
+// If the system won't say, the command goes ahead, and reports any trouble with the log itself.
+fn leads_to(stream: Path, log: Path) -> Bool {
+  io.is_same_file(stream, log) catch _ { false }
+}
+
+// Whatever is printed into the log is damage, so even the refusal is kept out of it.
+fn refuses_to_print_into(log: Path) -> Bool {
+  refusal = "harborlog: the output would go into the log, and damage it"
+  match (leads_to("/dev/stdout", log), leads_to("/dev/stderr", log)) {
+    (false, false) => return false
+    (true, false) => io.print_error(refusal)
+    (false, true) => Console.print(refusal)
+    (true, true) => {}
+  }
+
+  true
+}
+
 fn run(command: Command) -> u8 {
+  if refuses_to_print_into(command.log()) { return failed }
+
   match command {
     :add(log, options) => add(log.path(), options)
     :list(log, options) => list(log.path(), options.json)
