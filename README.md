@@ -19,7 +19,8 @@ Build it with `stet release -o out/harborlog`, and put `out` on your PATH.
 
 `add` prints `confirmed` once the movement is on the disk. **If you don't see that, run the same
 command again.** The id is how a retry is known, so give each movement one that the log has never
-had. Everyone who adds needs permission to write the file, and a new one follows the umask.
+had. Everyone who adds needs permission to write the file, and a new one follows the umask. In a
+folder such as /tmp, they also have to own it.
 
 `list` prints the time in UTC, id, kind, pilot, ship, place and remark, with tabs between them.
 
@@ -34,8 +35,9 @@ had. Everyone who adds needs permission to write the file, and a new one follows
 ## How it works
 
 - **Framing.** A record is the byte RS (0x1e), the payload's size and CRC-32 as eight lower-case hex
-  digits and a space each, the payload as JSON, and LF. JSON escapes RS and LF, so a reader finds its
-  footing at the next RS. The beginning of a record is a *fragment*, and anything else is *damage*.
+  digits and a space each, the payload as JSON, and LF. JSON escapes RS and LF, so a reader finds
+  its footing at the next RS. The beginning of a record is a *fragment*, and anything else is
+  *damage*.
 - **Writing.** A writer takes an flock on the log, looks for its id, appends, flushes, unlocks and
   confirms. With a million movements, that takes about 0.1 s.
 - **Unfinished or abandoned?** A writer also locks its record's first byte until the flush is over,
@@ -51,12 +53,14 @@ had. Everyone who adds needs permission to write the file, and a new one follows
 
 The numbers are those of the rules in NOTES.md. What's proved about a file supposes that the part
 being read doesn't change meanwhile, and that calls return. The kernel's locks and flushes, and
-Stet's libraries for files, JSON and Unicode, are taken on trust.
+Stet's libraries for files, JSON and Unicode, are taken on trust. That a command succeeds when
+nothing is wrong is only tested, and so is that it won't print into its own log.
 
 1. `add` confirms only after a flush that follows its last write. By then it has added one frame of
    the movement that it was given, or found that same movement in the log. Adding a frame, or any
    beginning of one, to any log loses no record and makes up none. Readers change no file, and a
-   writer only appends, or takes back its own bytes. What a flush survives is only tested.
+   writer only appends, or takes back its own bytes. What a flush survives is only tested, and so
+   is that the log's name is flushed too, even behind a link.
 2. `add` writes only if a search of the whole log, during its turn, found no record with the id.
    The search finds one exactly when a reader would list one. That rests on a quick test for the id,
    which readers apply to every record too, and which is checked on every write. That no spelling
@@ -72,8 +76,9 @@ Stet's libraries for files, JSON and Unicode, are taken on trust.
    overlap, however its windows fall. Each record and fragment is what the file has at that
    position, and none lies in what's called damage. A frame with one changed byte is judged damaged.
    If that byte has become RS or LF it cuts the frame in two, and the part that has it is no
-   fragment, unless it's the last byte. Handing the entries on and printing them are only tested,
-   and so is that the live view resumes between two pieces, and notices a log that's replaced.
+   fragment, unless it's the last byte. The live view never resumes in the middle of a record.
+   Handing the entries on and printing them are only tested, and so is that the view notices a log
+   that's been replaced, damaged or restored.
 6. After any series of records, the board's rows are exactly the pilots whose latest boarding or
    berthing has no later departure from that ship, each once and with that record. Matching names,
    giving the board each record of the log, and printing it are only tested.
@@ -86,7 +91,8 @@ On a simulated machine, writers run at once under kills, power cuts and disk err
 confirmed may be repeated, and nothing may be lost outside the first of the limits below. Writers
 also act between any two of a reader's calls, and readers are frozen at each of theirs. Other tests
 cover the exact report for a changed byte, stalled writers, a log that's renamed, removed or
-replaced during a write, and the boards that `aboard` and `watch` print.
+replaced during a write, a log that's changed or copied in under the live view, and the boards that
+`aboard` and `watch` print, at any width.
 
 The scripts in test/ run the drill, a frozen writer, Ctrl-Z, a log that's moved and a million
 movements on a real disk. The code and the claims share one description of a frame's header, so
@@ -100,12 +106,17 @@ Python also reads and writes logs there by the description above.
   restart or whenever the system drops them from memory. So after a disk error, copy the log at once
   to a new file on a sound disk, and use that. If it's too late, `check` shows the zeros that are
   left as damage, and the lost movements can be added again with their ids.
+- A writer that may not read the log's folder can't flush a new log's name, and confirms anyway. So
+  let writers read it, or create the log beforehand.
 - Damage that leaves just what writers could have is taken for that. So a log that's cut short ends
   in a fragment, and a record whose last byte has become RS is two fragments. A stray LF completes
   a fragment that lacked only that.
 - While the disk is refusing writes, a reader could take a live writer's record for a finished or an
   abandoned one. That needs two writers to take their bytes back, and the next to put as many there,
   each time within a few of the reader's system calls. A later reading is right.
+- A lock that another program takes on the whole log with fcntl or lockf looks like a writer's.
+  While it's held, readers leave out the last record, and only `check` and `watch` mention that.
 - `watch` takes a checksum of the whole log at each look, which is at least once a second. With a
-  million movements, that's about 25 ms. While a backup is being copied in, it shows the part so far.
-- The log has to be on a local disk. A reader holds the longest line of it in memory.
+  million movements, that's about 25 ms. While a backup is being copied in, it shows the part so
+  far.
+- The log has to be on a local disk. Readers and writers hold its longest line in memory.

@@ -5,7 +5,7 @@ import ./frame
 
 pub type Kind = boarding | berthing | departure
 
-// An id is compared exactly, so it mustn't have anything in it that can't be seen.
+// An id is compared exactly, so it mustn't have spaces or control characters in it.
 pub type Id = Text where is_one_word(it), "has to be one word"
 pub type Name = Text where not unicode.trim(it).is_empty(), "can't be blank"
 
