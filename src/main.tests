@@ -143,6 +143,17 @@ test "an id can't be used for a different movement" with scenarios {
   })
 }
 
+test "a retry has to spell its names exactly, though the board would match them" with scenarios {
+  at_station(() => {
+    write_file("log", sample("a1", ship: "Nordic Star").framed())
+    ship = each("Nordic  Star", "Nordic Star\u{200b}", "Nordıc Star")
+    expect run_command("{boarding("a1")} --ship '{ship}'") == CommandResult {
+      exit_code: 4,
+      stderr: "harborlog: not recorded: a different movement at byte 0 has the id a1\n",
+    }
+  })
+}
+
 test "an id in a fragment, a remark or a name isn't taken for a record of it" with scenarios {
   at_station(() => {
     torn = sample("forged").framed()
@@ -570,6 +581,75 @@ test "aboard shows who is on which ship, even past damage" with scenarios {
       stderr: "harborlog: DAMAGE at byte 298 (4 bytes): not a readable record\n",
     }
   })
+}
+
+// Both `aboard` and the live view have to end with this board.
+fn expect_board(records: [movements.Record], lines: [Str]) {
+  write_file("log", records.flat_map(record => record.framed()))
+  printed = "{lines.join("\n")}\n"
+  expect run_command("aboard log") == CommandResult { stdout: printed }
+
+  view = start_command("watch log")
+  wait(2s)
+  expect view.stdout().ends_with("\n\n{printed}\n")
+}
+
+test "a departure counts however its names were spaced or pasted" with scenarios {
+  at_station(
+    () => expect_board(
+      [
+        sample("a1", :boarding, "Ann", "Nordic Star"),
+        sample("a2", :departure, "Ann", "Nordic  Star"),
+        sample("b1", :boarding, "Bo", "Sea Tern"),
+        sample("b2", :departure, "Bo", "Sea\u{a0}Tern"),
+        sample("c1", :boarding, "Cy", "Grey Gull"),
+        sample("c2", :departure, "Cy", "\u{feff} Grey \u{200b}\tGu\u{ad}ll"),
+      ],
+      ["No pilot is aboard."],
+    )
+  )
+}
+
+test "a pilot whose name was pasted is on the board once" with scenarios {
+  at_station(
+    () => expect_board(
+      [
+        sample("b1", :boarding, "\u{feff}Bo  Ek\u{200e}", "Skua"),
+        sample("b2", :boarding, "Bo Ek", "Tern"),
+      ],
+      [
+        "PILOT  ABOARD  LATEST    PLACE  RECORDED",
+        "Bo Ek  Tern    boarding         1970-01-01T00:00:00Z",
+      ],
+    )
+  )
+}
+
+test "a Turkish name matches in either case" with scenarios {
+  at_station(
+    () => expect_board(
+      [sample("i1", :boarding, "İPEK", "Işık"), sample("i2", :departure, "ipek", "IŞIK")],
+      ["No pilot is aboard."],
+    )
+  )
+}
+
+test "a missing space or accent makes another name, and names are shown as typed" with scenarios {
+  at_station(
+    () => expect_board(
+      [
+        sample("a1", :boarding, "Ann", "Sea  Tern"),
+        sample("a2", :departure, "Ann", "Sea\u{200b}Tern"),
+        sample("s1", :boarding, "Åse", "Skua"),
+        sample("s2", :departure, "Ase", "Skua"),
+      ],
+      [
+        "PILOT  ABOARD     LATEST    PLACE  RECORDED",
+        "Ann    Sea  Tern  boarding         1970-01-01T00:00:00Z",
+        "Åse    Skua       boarding         1970-01-01T00:00:00Z",
+      ],
+    )
+  )
 }
 
 type Pilot = ann | bo | cy
