@@ -1,3 +1,4 @@
+import unicode
 import ./movements { Kind }
 import ./samples { sample }
 
@@ -36,4 +37,83 @@ test "each pilot is on the last ship that they boarded or berthed, until they le
   people: [Str] = ["bo", "åsa"]
   expect board.rows().map(row => row.movement.id.to_int() else -1)
     == people.filter_map(person => latest_aboard(steps, person))
+}
+
+// Whether the board takes these for one name. That has to be the same for pilots and for ships.
+fn are_one_name(a: Str, b: Str) -> Bool {
+  var pilots = Board.new(), ships = Board.new()
+  pilots.apply(sample("1", :boarding, pilot: a))
+  pilots.apply(sample("2", :boarding, pilot: b))
+  ships.apply(sample("1", :boarding, ship: a))
+  ships.apply(sample("2", :departure, ship: b))
+  expect pilots.rows().size == ships.rows().size + 1
+  ships.rows().is_empty()
+}
+
+// What a person sees in a name, and the ways to type each, with commas between them.
+table Glyph   | spellings: Str {
+  space       | " ,  ,\t,\u{a0},\u{3000}\n "
+  hyphen      | "-"
+  a           | "a,A"
+  a_ring      | "å,Å,A\u{30a},\u{212b}"
+  wide_a      | "ａ,Ａ"
+  z           | "z,Z"
+  z_dot       | "ż,Ż,z\u{307}"
+  i           | "i,I,İ,ı,I\u{307},i\u{307},ı\u{307},İ\u{307}"
+  i_acute     | "í,Í,ı\u{301},İ\u{301}"
+  i_acute_dot | "í\u{307},Í\u{307},ı\u{301}\u{307}"
+  i_dot_below | "ị,Ị,ı\u{323},İ\u{323},I\u{323}\u{307}"
+}
+
+type Glyphs = List<Glyph> where it.size <= 4
+
+const invisibles: [Str; 6] = ["", "\u{200b}", "\u{feff}", "\u{ad}\u{200e}", "\u{34f}", "\u{e0100}"]
+
+// `way` picks a spelling, and `pasted` what goes around each of its characters.
+data Typing { way: u8, pasted: u8 }
+type Typings = [Typing; 5]
+
+fn typed(glyphs: [Glyph], typings: Typings) -> Text {
+  var text = ""
+  for at, glyph in glyphs {
+    Typing { way, pasted } = typings[at % typings.size]
+    ways = glyph.spellings.split(',').list()
+    invisible = invisibles[Int(pasted) % invisibles.size]
+    for c in ways[Int(way) % ways.size].chars { text.add("{invisible}{c}{invisible}") }
+  }
+
+  text
+}
+
+fn words_seen(glyphs: [Glyph]) -> List<Text> {
+  spelled_out = glyphs.map(glyph => if glyph == :space { " " } else { "<{glyph.name}>" }).join("")
+  spelled_out.words().map(word => copy word)
+}
+
+test "two names match exactly if a person sees the same words, however each was typed" (
+  start: Glyphs,
+  end: Glyphs,
+  one: Typings,
+  other: Typings,
+) {
+  // Only their middles differ. Each has an `a`, so that it isn't blank.
+  var middles: List<List<Glyph>> = [[]]
+  for glyph in Glyph.all { middles.push([glyph]) }
+  names = middles.map(middle => start + [Glyph.a] + middle + end)
+
+  for first in names {
+    for second in names {
+      expect are_one_name(typed(first, one), typed(second, other))
+        == (words_seen(first) == words_seen(second))
+    }
+  }
+}
+
+test "any one character counts as nothing, a space or an i exactly if it is one" {
+  for code in List.filled_by(0x3200, i => i) + [0xfe0f, 0xfeff, 0xffa0, 0xfffd, 0x1d173, 0xe0fff] {
+    c = Char.of(u32(code)) else panic("none is a surrogate")
+    expect are_one_name("x{c}y", "xy") == unicode.is_default_ignorable(c)
+    expect are_one_name("x{c}y", "x y") == c.is_space()
+    expect are_one_name("x{c}y", "xiy") == (c is 'I' | 'i' | 'İ' | 'ı')
+  }
 }
