@@ -35,7 +35,8 @@
    never waited for or shown as a movement.
 4. Nothing that I type in a remark can pass for a record.
 5. Damage is reported with its position, and every good record after it can still be read.
-6. The dispatcher sees each pilot aboard the ship that the log last put them on, and no other.
+6. The dispatcher sees each pilot once, aboard the ship that the log last put them on and no other,
+   however the names were spaced or pasted.
 7. A stalled program can't leave me waiting without an answer, and no reader can hold me up.
 
 ## Other rules that a user would notice
@@ -47,8 +48,9 @@
   written by a late retry counts as happening then.
 - No movement is refused for what the board says. A boarding or a berthing puts the pilot on that
   ship and off any other, and a departure from a ship that they aren't on changes nothing.
-- On the board, names match whatever their case and the spaces around them. A retry has to match
-  exactly, however the log's JSON spells the text.
+- A retry has to match exactly, even where the board would match its names. How the log's JSON
+  spells the text doesn't matter.
+- On the board, a dot above an i counts as nothing, since `İ` can also be typed as `I` and that dot.
 - `watch` keeps running while the log is missing or unreadable, and says so. It reads the log again
   from the start if it's replaced, cut, damaged or restored, and mentions a slow writer after a
   second.

@@ -24,6 +24,11 @@ folder such as /tmp, they also have to own it.
 
 `list` prints the time in UTC, id, kind, pilot, ship, place and remark, with tabs between them.
 
+On the board, names of pilots and of ships match whatever their case, and however an accented letter
+is encoded. Invisible characters (Unicode's default-ignorable ones) count as nothing. With those
+gone, any run of white space counts as one space between words, and as nothing at either end. `I`,
+`i`, `İ` and `ı` count as one letter. Names are stored and shown as they were typed.
+
 | Exit code | Meaning |
 |-|-|
 | 0 | Done, or confirmed. Fragments aren't errors |
@@ -114,6 +119,9 @@ Python also reads and writes logs there by the description above.
 - While the disk is refusing writes, a reader could take a live writer's record for a finished or an
   abandoned one. That needs two writers to take their bytes back, and the next to put as many there,
   each time within a few of the reader's system calls. A later reading is right.
+- Names match only as described above. `NordicStar` isn't `Nordic Star`, even with a zero-width space
+  in it, `Ase` isn't `Åse`, and a Cyrillic `А` isn't a Latin `A`. A departure under such a name is
+  confirmed, and leaves the pilot aboard.
 - A lock that another program takes on the whole log with fcntl or lockf looks like a writer's.
   While it's held, readers leave out the last record, and only `check` and `watch` mention that.
 - `watch` takes a checksum of the whole log at each look, which is at least once a second. With a

@@ -1,9 +1,9 @@
 // Which pilot is aboard which ship.
-import unicode { name_key }
 import ./movements { Record }
+import ./names
 
-// For each pilot who is aboard, the latest record that put them there. The keys are `name_key`s, so
-// a pilot is on one ship at most, however the name was capitalized.
+// For each pilot who is aboard, the latest record that put them there. It's kept by `names.key`, so
+// a pilot is on one ship at most, however the name was typed.
 pub type Board {
   aboard: Map<Text, Record>,
   pub readonly history: ProofOnly<List<Record>> = proof_only([]),  // every record so far, in order
@@ -15,7 +15,7 @@ pub type Board {
     pilot == pilot_of(record) and is_current(@history, record)
   }
 
-spec fn pilot_of(record: Record) -> Text { name_key(record.movement.pilot) }
+spec fn pilot_of(record: Record) -> Text { names.key(record.movement.pilot) }
 
 // Whether this record put its pilot on a ship, and all that they've done since is to leave others.
 spec fn still_holds(history: [Record], at: Int) -> Bool {
@@ -24,7 +24,7 @@ spec fn still_holds(history: [Record], at: Int) -> Bool {
     and every later in at + 1..history.size {
       if pilot_of(history[later]) == pilot_of(history[at]) {
         history[later].movement.kind is :departure
-          and name_key(history[later].movement.ship) != name_key(history[at].movement.ship)
+          and names.key(history[later].movement.ship) != names.key(history[at].movement.ship)
       }
     }
 }
@@ -40,7 +40,7 @@ pub fn Board.new() -> Board {
 }
 
 pub fn Board.apply(edit self, record: Record) {
-  spec own_key = name_key(record.movement.pilot)
+  spec own_key = names.key(record.movement.pilot)
 
   claim @history == old @history + [record]
 
@@ -63,7 +63,7 @@ pub fn Board.apply(edit self, record: Record) {
   }
 
   @history = proof_only(@history + [record])
-  pilot = name_key(record.movement.pilot)
+  pilot = names.key(record.movement.pilot)
   match record.movement.kind {
     :boarding | :berthing => @aboard[pilot] = record
     :departure => if @aboard.get(pilot) is some(current) and is_same_ship(current, record) {
@@ -73,7 +73,7 @@ pub fn Board.apply(edit self, record: Record) {
 }
 
 fn is_same_ship(a: Record, b: Record) -> Bool {
-  name_key(a.movement.ship) == name_key(b.movement.ship)
+  a.movement.ship == b.movement.ship or names.key(a.movement.ship) == names.key(b.movement.ship)
 }
 
 // The latest record of each pilot who is aboard, in order of their names.
