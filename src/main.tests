@@ -38,6 +38,74 @@ test "a movement needs an id, a kind and names" with scenarios {
   })
 }
 
+fn refusal(reason: Str) -> CommandResult {
+  CommandResult { exit_code: 2, stderr: "harborlog: {reason} (see --help)\n" }
+}
+
+test "a pasted id with an invisible character is refused, so a typed retry appears once"
+    with scenarios {
+  at_station(() => {
+    pasted = run_command(boarding("a1\u{200b}"))
+    expect run_command(boarding("a1")).exit_code == 0
+    expect ids_listed() == ["a1"]
+    expect pasted == refusal("--id: can't have an invisible character")
+  })
+}
+
+// `add` once took such ids and names.
+fn write_log_with_invisibles() {
+  write_file("log", concat([
+    sample("a1\u{200b}").framed(),
+    sample("b1", pilot: "\u{200b}", ship: "Tern").framed(),
+  ]))
+}
+
+test "an id that's refused says why, and writes nothing, even if the log has it" with scenarios {
+  at_station(() => {
+    write_log_with_invisibles()
+    before = read_file("log")
+    id = each("c1\u{200b}", "a1\u{200b}", "\u{feff}", "\u{200e}c1", "c \u{ad}1")
+    expect run_command(boarding("'{id}'")) == refusal("--id: can't have an invisible character")
+    expect run_command(boarding("'c 1'")) == refusal("--id: has to be one word")
+    expect read_file("log") == before
+  })
+}
+
+test "a name of only white space and invisible characters is blank" with scenarios {
+  at_station(() => {
+    option = each("--pilot", "--ship")
+    name = each(" ", "\u{200b}", "\u{feff} \u{200b}")
+    expect run_command("{boarding("c1")} {option} '{name}'") == refusal("{option}: can't be blank")
+    expect read_file("log") is none
+  })
+}
+
+test "a log that already has an invisible id or name reads in full" with scenarios {
+  at_station(() => {
+    write_log_with_invisibles()
+    expect run_command("list log") == CommandResult {
+      stdout: """
+        1970-01-01T00:00:00Z\ta1\u{200b}\tboarding\tAnn\tSkua\t\t
+        1970-01-01T00:00:00Z\tb1\tboarding\t\u{200b}\tTern\t\t
+
+        """,
+    }
+
+    expect run_command("check log")
+      == CommandResult { stdout: "2 movements, 0 fragments, 0 damaged stretches\n" }
+    expect run_command("aboard log").stdout.lines().size == 3
+  })
+}
+
+test "a name that can be seen is stored as it was typed" with scenarios {
+  at_station(() => {
+    name = "\u{feff} İpek  Işık\u{200b}"
+    expect run_command("add log boarding --id a1 --pilot '{name}' --ship '{name}'").exit_code == 0
+    expect movements.decode(run_command("list log --json").stdout)?.movement
+      == sample("a1", pilot: name, ship: name).movement
+  })
+}
+
 test "nothing is confirmed if the disk refuses it" with scenarios {
   at_station(() => {
     set_disk_fault(each(:full, :error))
