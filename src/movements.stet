@@ -22,6 +22,13 @@ pub data Movement {
   remark: Text = "",
 }
 
+// Whether a person can see all of its id, so as to type it again, and some of each name.
+pub spec fn Movement.is_legible(self) -> Bool {
+  @id.char_list().all(c => not unicode.is_default_ignorable(c))
+    and @pilot.char_list().any(c => not c.is_space() and not unicode.is_default_ignorable(c))
+    and @ship.char_list().any(c => not c.is_space() and not unicode.is_default_ignorable(c))
+}
+
 pub data Record { recorded: Moment, movement: Movement }
 
 pub Record is Json { is_saved = true }

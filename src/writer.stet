@@ -16,6 +16,8 @@ pub data IdTaken { position: Size }
 
 // Returns once the movement is on the disk, whether this call put it there or an earlier one did.
 pub fn record(path: Path, movement: Movement, wait: Duration, dribble: Duration?) -> Receipt {
+  proved require movement.is_legible()
+
   // It succeeds only after a flush, and writes nothing after that flush.
   claim if succeeds { io.Appender.sync returned _ }
   claim before io.Appender.add(_, _) { not io.Appender.sync called }
