@@ -38,6 +38,7 @@
 6. The dispatcher sees each pilot once, aboard the ship that the log last put them on and no other,
    however the names were spaced or pasted.
 7. A stalled program can't leave me waiting without an answer, and no reader can hold me up.
+8. Every movement that could be read before can still be read, with its text unchanged.
 
 ## Other rules that a user would notice
 - A command whose output or errors are sent to its own log does nothing, and exits with 2.

@@ -19,8 +19,9 @@ Build it with `stet release -o out/harborlog`, and put `out` on your PATH.
 
 `add` prints `confirmed` once the movement is on the disk. **If you don't see that, run the same
 command again.** The id is how a retry is known, so give each movement one that the log has never
-had. Everyone who adds needs permission to write the file, and a new one follows the umask. In a
-folder such as /tmp, they also have to own it.
+had. It has to be one word, with no invisible character, and a pilot or a ship needs a visible one.
+Everyone who adds needs permission to write the file, and a new one follows the umask. In a folder
+such as /tmp, they also have to own it.
 
 `list` prints the time in UTC, id, kind, pilot, ship, place and remark, with tabs between them.
 
@@ -69,7 +70,9 @@ nothing is wrong is only tested, and so is that it won't print into its own log.
 2. `add` writes only if a search of the whole log, during its turn, found no record with the id.
    The search finds one exactly when a reader would list one. That rests on a quick test for the id,
    which readers apply to every record too, and which is checked on every write. That no spelling
-   of an id in JSON fails it is only tested.
+   of an id in JSON fails it is only tested. No id that's written has an invisible character, and
+   each name has a visible one. The refusals' words are only tested, and so is that an older log
+   without those rules still reads.
 3. A writer locks the byte where its record will begin before it writes. A reader calls a record
    unfinished only if it found that byte locked. It takes in the log's last record or fragment only
    if it twice found the byte unlocked, with the log's size the same before and after. That these
@@ -122,6 +125,9 @@ Python also reads and writes logs there by the description above.
 - Names match only as described above. `NordicStar` isn't `Nordic Star`, even with a zero-width space
   in it, `Ase` isn't `Åse`, and a Cyrillic `А` isn't a Latin `A`. A departure under such a name is
   confirmed, and leaves the pilot aboard.
+- Ids are compared exactly. If an older log has an id with an invisible character, `add` refuses
+  that id even as a retry, and takes the id without the character for a new one. So look in `list`
+  before you type such a movement again.
 - A lock that another program takes on the whole log with fcntl or lockf looks like a writer's.
   While it's held, readers leave out the last record, and only `check` and `watch` mention that.
 - `watch` takes a checksum of the whole log at each look, which is at least once a second. With a

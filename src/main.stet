@@ -6,7 +6,7 @@ import sockets
 import ./board { Board }
 import ./drill
 import ./lock_holder
-import ./movements { Id, Kind, Movement, Name }
+import ./movements { Kind, Movement, NewId, NewName }
 import ./reader
 import ./report { Tally }
 import ./scan { Entry }
@@ -24,9 +24,9 @@ type Command =
 
 data Add {
   kind: Kind,  // boarding, berthing or departure
-  id: Id,      // names this movement. Give the same one when you retry
-  pilot: Name,
-  ship: Name,
+  id: NewId,   // names this movement. Give the same one when you retry
+  pilot: NewName,
+  ship: NewName,
   place: Text = "",  // the berth or the boarding ground
   remark: Text = "",
   wait: Duration = 10s,  // how long to wait for other writers

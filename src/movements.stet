@@ -9,6 +9,17 @@ pub type Kind = boarding | berthing | departure
 pub type Id = Text where is_one_word(it), "has to be one word"
 pub type Name = Text where not unicode.trim(it).is_empty(), "can't be blank"
 
+// What `add` takes. A record's own types are looser, since a log may have been written with those.
+// A direction mark breaks both of an id's rules, and the first is the one that explains it.
+pub type NewId = Text
+  where not it.char_list().any(c => unicode.is_default_ignorable(c)),
+    "can't have an invisible character",
+    is_one_word(it), "has to be one word"
+
+pub type NewName = Name where it.char_list().any(c => is_visible(c)), "can't be blank"
+
+fn is_visible(c: Char) -> Bool { not c.is_space() and not unicode.is_default_ignorable(c) }
+
 fn is_one_word(text: Str) -> Bool {
   not text.is_empty() and text.char_list().all(c => not c.is_space() and not c.is_unsafe_to_print())
 }
