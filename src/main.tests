@@ -518,6 +518,25 @@ test "a record is being written for as long as its writer lives, and no longer" 
   })
 }
 
+fn left_out(position: Size) -> Text {
+  "harborlog: left out the record at byte {position}: "
+    + "it's still being written, or another program has locked the log\n"
+}
+
+test "list and aboard say that they left out a write in progress" with scenarios {
+  at_station(() => {
+    write_file("log", sample("a").framed())
+    command = each("list log", "list log --json", "aboard log")
+    before = run_command(command)
+    slow = start_slow_writer("b")
+    expect run_command(command) == CommandResult { stdout: before.stdout, stderr: left_out(150) }
+
+    slow.signal(:kill)
+    _ = slow.wait_for_exit(1s)
+    expect run_command(command) == CommandResult { stdout: before.stdout }
+  })
+}
+
 test "a fragment stays abandoned while the next writer is at work" with scenarios {
   at_station(() => {
     write_file("log", sample("a").framed()[..30])
