@@ -197,6 +197,14 @@ fn refuses_to_print_into(log: Path) -> Bool {
 }
 
 fn run(command: Command) -> u8 {
+  // No command leaves out the log's end without saying where. `check` has that in its report, and a
+  // drill reports a movement that it misses as lost.
+  claim if succeeds and command is not :check(_) | :drill(_, _) {
+    after reader.read_all returned extent {
+      if extent.settled < extent.size { io.print_error(report.left_out(extent.settled)) called }
+    }
+  }
+
   if refuses_to_print_into(command.log()) { return failed }
 
   match command {

@@ -779,6 +779,42 @@ test "aboard and the live view print the pilots who are aboard, and no others" (
   })
 }
 
+test "a lock on the whole log hides only its end, and list and aboard say where" (
+  fates: List<Fate>,
+  is_shared: Bool,
+) with scenarios {
+  at_station(() => {
+    var log = List<u8>(), last_start: Size = 0
+    for number, fate in fates {
+      last_start = log.size
+      log.append(sample("m{number}", pilot: "P{number}").framed())
+      match fate {
+        :whole => {}
+        :torn => log.truncate(log.size - 1)
+        :damaged => log[last_start + 30] ^= 1
+      }
+    }
+
+    commands: [Str] = ["list log", "list log --json", "aboard log"]
+    write_file("log", log[..last_start])
+    without_the_end = commands.map(command => run_command(command))
+
+    write_file("log", log)
+    _backup = main_host().run_function(() => {
+      file = io.open_to_write("log")
+      expect Disk.lock(file.handle, 0, 1 << 61, if is_shared { :shared } else { :exclusive })
+        == :done
+      file
+    })
+
+    warning = if log.is_empty() { "" } else { left_out(last_start) }
+    for i, command in commands {
+      expect run_command(command)
+        == CommandResult { ..without_the_end[i], stderr: without_the_end[i].stderr + warning }
+    }
+  })
+}
+
 // What the live view drew last.
 fn screen(view: HostProcess) -> Text {
   copy (view.terminal_output().split_text("\u{1b}[J").last() else "")

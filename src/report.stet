@@ -60,6 +60,11 @@ pub fn unfinished(extent: Extent) -> Text? {
   "a record is being written at byte {extent.settled}"
 }
 
+pub fn left_out(position: Size) -> Text {
+  "harborlog: left out the record at byte {position}: "
+    + "it's still being written, or another program has locked the log"
+}
+
 pub data Tally { movements: Size = 0, fragments: Size = 0, damaged: Size = 0 }
 
 pub fn Tally.count(edit self, entry: Entry) {
