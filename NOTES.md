@@ -39,6 +39,7 @@
    however the names were spaced or pasted.
 7. A stalled program can't leave me waiting without an answer, and no reader can hold me up.
 8. Every movement that could be read before can still be read, with its text unchanged.
+9. If `list` or `aboard` leaves out a confirmed movement because of a lock, I'm told.
 
 ## Other rules that a user would notice
 - A command whose output or errors are sent to its own log does nothing, and exits with 2.

@@ -25,6 +25,9 @@ such as /tmp, they also have to own it.
 
 `list` prints the time in UTC, id, kind, pilot, ship, place and remark, with tabs between them.
 
+`list` and `aboard` never wait for a lock. If one makes them leave out the log's last record, they
+give its position on standard error, and the exit code is the same.
+
 On the board, names of pilots and of ships match whatever their case, and however an accented letter
 is encoded. Invisible characters (Unicode's default-ignorable ones) count as nothing. With those
 gone, any run of white space counts as one space between words, and as nothing at either end. `I`,
@@ -71,8 +74,7 @@ nothing is wrong is only tested, and so is that it won't print into its own log.
    The search finds one exactly when a reader would list one. That rests on a quick test for the id,
    which readers apply to every record too, and which is checked on every write. That no spelling
    of an id in JSON fails it is only tested. No id that's written has an invisible character, and
-   each name has a visible one. The refusals' words are only tested, and so is that an older log
-   without those rules still reads.
+   each name has a visible one. The refusals' words are only tested.
 3. A writer locks the byte where its record will begin before it writes. A reader calls a record
    unfinished only if it found that byte locked. It takes in the log's last record or fragment only
    if it twice found the byte unlocked, with the log's size the same before and after. That these
@@ -92,6 +94,10 @@ nothing is wrong is only tested, and so is that it won't print into its own log.
    giving the board each record of the log, and printing it are only tested.
 7. Readers take no lock, and a writer asks for its lock with the limit in `--wait`. That it then
    gives up in time is only tested.
+8. That older logs still read is only tested.
+9. If the reader stops short of the log's end, `list` and `aboard` print a warning for that position
+   on standard error, unless they fail. Its words are only tested, and so is that it's printed just
+   once, and at no other time.
 
 ## What's only tested
 
@@ -102,9 +108,9 @@ cover the exact report for a changed byte, stalled writers, a log that's renamed
 replaced during a write, a log that's changed or copied in under the live view, and the boards that
 `aboard` and `watch` print, at any width.
 
-The scripts in test/ run the drill, a frozen writer, Ctrl-Z, a log that's moved and a million
-movements on a real disk. The code and the claims share one description of a frame's header, so
-Python also reads and writes logs there by the description above.
+The scripts in test/ run the drill, a frozen writer, another program's lock, Ctrl-Z, a log that's
+moved and a million movements on a real disk. The code and the claims share one description of a
+frame's header, so Python also reads and writes logs there by the description above.
 
 ## Limits
 
@@ -129,7 +135,8 @@ Python also reads and writes logs there by the description above.
   that id even as a retry, and takes the id without the character for a new one. So look in `list`
   before you type such a movement again.
 - A lock that another program takes on the whole log with fcntl or lockf looks like a writer's.
-  While it's held, readers leave out the last record, and only `check` and `watch` mention that.
+  While it's held, readers leave out the last record or fragment, and any damage after it, and say
+  so. `check` and `watch` call it a record that's being written.
 - `watch` takes a checksum of the whole log at each look, which is at least once a second. With a
   million movements, that's about 25 ms. While a backup is being copied in, it shows the part so
   far.

@@ -5,6 +5,7 @@ import json
 import sockets
 import ./board { Board }
 import ./drill
+import ./in_flight { Extent }
 import ./lock_holder
 import ./movements { Kind, Movement, NewId, NewName }
 import ./reader
@@ -121,23 +122,25 @@ fn report_unconfirmed(log: Path, cause: io.Error) -> u8 {
 
 fn list(log: Path, as_json: Bool) -> u8 {
   var exit_code = success
-  _ = reader.read_all(log, entry => match entry.finding {
+  extent = reader.read_all(log, entry => match entry.finding {
     :record(record) => Console.print(if as_json { json.encode(record) } else { report.line(entry) })
     :fragment => {}
     :damage => exit_code = warn_of_damage(entry)
   })
 
+  warn_if_left_out(extent)
   exit_code
 }
 
 fn aboard(log: Path) -> u8 {
   var pilots = Board.new(), exit_code = success
-  _ = reader.read_all(log, entry => match entry.finding {
+  extent = reader.read_all(log, entry => match entry.finding {
     :record(record) => pilots.apply(record)
     :fragment => {}
     :damage => exit_code = warn_of_damage(entry)
   })
 
+  warn_if_left_out(extent)
   for line in report.board_lines(pilots) { Console.print(line) }
   exit_code
 }
@@ -145,6 +148,11 @@ fn aboard(log: Path) -> u8 {
 fn warn_of_damage(entry: Entry) -> u8 {
   io.print_error("harborlog: {report.line(entry)}")
   damage_found
+}
+
+// Another program's lock looks like a writer's, so what it hides may have been confirmed.
+fn warn_if_left_out(extent: Extent) {
+  if extent.settled < extent.size { io.print_error(report.left_out(extent.settled)) }
 }
 
 fn check(log: Path) -> u8 {
