@@ -105,8 +105,8 @@ On a simulated machine, writers run at once under kills, power cuts and disk err
 confirmed may be repeated, and nothing may be lost outside the first of the limits below. Writers
 also act between any two of a reader's calls, and readers are frozen at each of theirs. Other tests
 cover the exact report for a changed byte, stalled writers, a log that's renamed, removed or
-replaced during a write, a log that's changed or copied in under the live view, and the boards that
-`aboard` and `watch` print, at any width.
+replaced during a write, a log that's changed or copied in under the live view, names that are typed
+in many ways, and the boards that `aboard` and `watch` print, at any width.
 
 The scripts in test/ run the drill, a frozen writer, another program's lock, Ctrl-Z, a log that's
 moved and a million movements on a real disk. The code and the claims share one description of a
