@@ -1,22 +1,26 @@
 # Notes
 
 ## Open questions
-- **Should `a1` count as a retry of an older record whose id is `a1` and an invisible character?**
-  It doesn't, since a retry has to match exactly, so that movement would appear twice (README.md,
-  Limits). It only concerns records from before `add` refused such ids.
+- **Should a record whose `at` isn't a time be called damage?** It isn't, and reads as a movement
+  with no given time. Only another program could write one, and it read that way before `--at`
+  (rule 8). So a script that misspells a time in the log itself isn't told.
 
 ## Rules that must always hold
 1. A movement that was confirmed is never lost, whoever is killed and even if the power fails.
-2. A movement that I retry appears only once.
+2. A movement that I retry appears only once, however I write its time.
 3. A record that's still being written is never called abandoned, and one that was abandoned is
    never waited for or shown as a movement.
 4. Nothing that I type in a remark can pass for a record.
 5. Damage is reported with its position, and every good record after it can still be read.
-6. The dispatcher sees each pilot once, aboard the ship that the log last put them on and no other,
-   however the names were spaced or pasted.
+6. The dispatcher sees each pilot once, aboard the ship that their movements, in order of time, last
+   put them on and no other, however the names were spaced or pasted.
 7. A stalled program can't leave me waiting without an answer, and no reader can hold me up.
-8. Every movement that could be read before can still be read, with its text unchanged.
+8. Every movement that could be read before can still be read, with its text unchanged. A log
+   with no given time in it has the same pilots aboard the same ships as before there was `--at`.
 9. If `list` or `aboard` leaves out a confirmed movement because of a lock, I'm told.
+10. If each of my movements has a different `--at`, the board is the same in whatever order they're
+    typed, now and for any past moment.
+11. No new movement is given a time that's later than the station's clock.
 
 ## Other rules that a user would notice
 - A command whose output or errors are sent to its own log does nothing, and exits with 2.
@@ -24,8 +28,14 @@
 - `add` confirms nothing if the log is renamed, removed or replaced during its write. A writer that
   was still waiting for its turn adds to the file that has the name by then.
 - A departure is the pilot leaving the ship, and a berthing leaves the pilot aboard.
-- The order of the log decides who is aboard, and not the times in it. A movement that's first
-  written by a late retry counts as happening then.
+- A movement without `--at` that's first written by a late retry counts as happening then.
+- `add` looks for the id before it looks at the clock, so an id that's taken gets exit 4 even with a
+  time in the future. The clock is read once the writer has its turn. A movement that's refused as
+  in the future creates no log.
+- A TIME has a capital `T` and `Z`, no `24:00` or leap second, and an offset of at most `23:59`. One
+  that's given to `add` has to fall in the years 0 to 9999 in UTC.
+- In `aboard --at`, a movement that's left out has no effect at all, even on the order of the rest.
+  It and `list` choose by a movement's own time, whatever that counts as in the board's order.
 - No movement is refused for what the board says. A boarding or a berthing puts the pilot on that
   ship and off any other, and a departure from a ship that they aren't on changes nothing.
 - A retry has to match exactly, even where the board would match its names. How the log's JSON
