@@ -23,7 +23,8 @@ had. It has to be one word, with no invisible character, and a pilot or a ship n
 Everyone who adds needs permission to write the file, and a new one follows the umask. In a folder
 such as /tmp, they also have to own it.
 
-`list` prints the time in UTC, id, kind, pilot, ship, place and remark, with tabs between them.
+`list` prints the movement's time, id, kind, pilot, ship, place, remark and when it was recorded, with
+tabs between them. Times are shown in UTC.
 
 `list` and `aboard` never wait for a lock. If one makes them leave out the log's last record, they
 give its position on standard error, and the exit code is the same.

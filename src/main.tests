@@ -9,7 +9,7 @@ import server/scenarios {
 }
 import ./frame
 import ./movements { Kind }
-import ./samples { sample, with_forged_remark }
+import ./samples { framed, sample, typed_up_ashore, with_forged_remark }
 
 fn at_station(scene: fn()) { scenarios.run(main, autostart: false, scene) }
 
@@ -85,8 +85,8 @@ test "a log that already has an invisible id or name reads in full" with scenari
     write_log_with_invisibles()
     expect run_command("list log") == CommandResult {
       stdout: """
-        1970-01-01T00:00:00Z\ta1\u{200b}\tboarding\tAnn\tSkua\t\t
-        1970-01-01T00:00:00Z\tb1\tboarding\t\u{200b}\tTern\t\t
+        1970-01-01T00:00:00Z\ta1\u{200b}\tboarding\tAnn\tSkua\t\t\t1970-01-01T00:00:00Z
+        1970-01-01T00:00:00Z\tb1\tboarding\t\u{200b}\tTern\t\t\t1970-01-01T00:00:00Z
 
         """,
     }
@@ -143,8 +143,8 @@ test "damage is reported with its position, and what follows is listed" with sce
     expect run_command("list log") == CommandResult {
       exit_code: 1,
       stdout: """
-        1970-01-01T00:00:00Z\ta\tboarding\tAnn\tSkua\t\t
-        1970-01-01T00:00:00Z\tc\tboarding\tAnn\tSkua\t\t
+        1970-01-01T00:00:00Z\ta\tboarding\tAnn\tSkua\t\t\t1970-01-01T00:00:00Z
+        1970-01-01T00:00:00Z\tc\tboarding\tAnn\tSkua\t\t\t1970-01-01T00:00:00Z
 
         """,
       stderr: "harborlog: {damage}",
@@ -163,6 +163,25 @@ test "a remark stays on its own line, and JSON gives it back exactly" with scena
     write_file("log", record.framed())
     expect ids_listed() == ["a1"]
     expect movements.decode(run_command("list log --json").stdout) == record
+  })
+}
+
+test "list shows a movement's time first and when it was recorded last, in the log's order"
+    with scenarios {
+  at_station(() => {
+    write_file("log", framed(typed_up_ashore()[..3]))
+    expect run_command("list log") == CommandResult {
+      stdout: """
+        2025-03-04T05:00:00Z\ta3\tboarding\tAnn\tTern\t\t\t2025-03-04T05:00:00Z
+        2025-03-04T02:10:00Z\ta1\tboarding\tAnn\tSkua\t\t\t2025-03-04T05:10:00Z
+        2025-03-04T03:40:00Z\ta2\tdeparture\tAnn\tSkua\t\tby launch\t2025-03-04T05:11:00Z
+
+        """,
+    }
+
+    lines = run_command("list log --json").stdout.lines().map(line => copy line)
+    expect lines[0].ends_with(`"remark":""}}`)
+    expect lines[1].ends_with(`"remark":"","at":"2025-03-04T02:10:00Z"}}`)
   })
 }
 
@@ -867,7 +886,7 @@ test "off a terminal, the live view prints each entry once, and the board when i
       No pilot is aboard.
 
       DAMAGE at byte 0 (4 bytes): not a readable record
-      1970-01-01T00:00:00Z\ta\tboarding\tAnn\tSkua\t\t
+      1970-01-01T00:00:00Z\ta\tboarding\tAnn\tSkua\t\t\t1970-01-01T00:00:00Z
 
       PILOT  ABOARD  LATEST    PLACE  RECORDED
       Ann    Skua    boarding         1970-01-01T00:00:00Z

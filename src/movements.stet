@@ -2,6 +2,7 @@
 import json { Json }
 import unicode
 import ./frame
+import ./times { Time }
 
 pub type Kind = boarding | berthing | departure
 
@@ -31,6 +32,7 @@ pub data Movement {
   ship: Name,
   place: Text = "",
   remark: Text = "",
+  at: Time? = none,  // when it happened, if that was given
 }
 
 // Whether a person can see all of its id, so as to type it again, and some of each name.
@@ -43,6 +45,9 @@ pub spec fn Movement.is_legible(self) -> Bool {
 pub data Record { recorded: Moment, movement: Movement }
 
 pub Record is Json { is_saved = true }
+
+// When the movement happened, as far as the log knows, in whole seconds.
+pub fn Record.time(self) -> Moment { (@movement.at?.moment() else @recorded).round_down(1s) }
 
 pub fn Record.framed(self) -> List<u8> {
   claim frame.is_intact(result)

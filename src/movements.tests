@@ -60,3 +60,20 @@ test "that goes for each character that an id can have" {
     }
   }
 }
+
+// Reads a record to which another program has added this JSON as `at`.
+fn read_with_at(value: Str) -> Record? {
+  decode(json.encode(with_remark("")).replace(`"remark":""`, `"remark":"","at":` + value))
+}
+
+test "a given time is read in whole seconds, however it's written" {
+  spelling = each("1970-01-01T00:01:05Z", "1970-01-01T00:01:05.999Z", "1969-12-31T20:31:05-03:30")
+  var expected = with_remark("")
+  expected.movement.at = Time.of(Moment.from_seconds(65))
+  expect read_with_at(json.quote(spelling)) == expected
+}
+
+test "without a given time, a movement's time is the second in which it was recorded" {
+  (ms, second) = each((0, 0), (999, 0), (1000, 1), (-1, -1))
+  expect Record { ..with_remark(""), recorded: Moment.from_ms(ms) }.time().seconds() == second
+}

@@ -16,7 +16,7 @@ fn span(position: Size, size: Size) -> Text {
   "at byte {position} ({size.with_noun("byte", "bytes")})"
 }
 
-// A record's line has seven fields, with tabs between them.
+// A record's line has eight fields, with tabs between them.
 pub fn line(entry: Entry) -> Text {
   match entry.finding {
     :record(record) => fields(record).join("\t")
@@ -28,13 +28,14 @@ pub fn line(entry: Entry) -> Text {
 fn fields(record: Record) -> List<Text> {
   movement = record.movement
   [
-    to_the_second(record.recorded),
+    to_the_second(record.time()),
     safe(movement.id),
     movement.kind.name,
     safe(movement.pilot),
     safe(movement.ship),
     safe(movement.place),
     safe(movement.remark),
+    to_the_second(record.recorded),
   ]
 }
 

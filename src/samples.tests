@@ -1,5 +1,7 @@
 // Movements and records that several modules' tests use.
+import time
 import ./movements { Kind, Movement, Record }
+import ./times { Time }
 
 pub fn sample(id: Str, kind: Kind = :boarding, pilot: Str = "Ann", ship: Str = "Skua") -> Record {
   Record { recorded: Moment.epoch(), movement: Movement { id, kind, pilot, ship } }
@@ -10,4 +12,34 @@ pub fn with_forged_remark(id: Str) -> Record {
   var record = sample(id)
   record.movement.remark = "\n{sample("forged", pilot: "Mallory").framed().utf8_lossy()}"
   record
+}
+
+pub fn framed(records: [Record]) -> List<u8> { records.flat_map(record => record.framed()) }
+
+fn on_the_day(clock: Str) -> Moment {
+  time.Date.of(2025, 3, 4)?.at(time.TimeOfDay.parse(clock) else panic("no time of day"))
+    else panic("no date")
+}
+
+// Gives the record times of day, such as 05:10, on 2025-03-04 in UTC.
+pub fn timed(take record: Record, recorded: Str, at: Str? = none) -> Record {
+  record.recorded = on_the_day(recorded)
+  if at is some(clock) { record.movement.at = Time.of(on_the_day(clock)) }
+  record
+}
+
+// Three pilots' jobs, most of which were typed afterwards and out of order.
+pub fn typed_up_ashore() -> List<Record> {
+  var records: List<Record> = [
+    timed(sample("a3", :boarding, "Ann", "Tern"), "05:00"),
+    timed(sample("a1", :boarding, "Ann", "Skua"), "05:10", at: "02:10"),
+    timed(sample("a2", :departure, "Ann", "Skua"), "05:11", at: "03:40"),
+    timed(sample("b2", :departure, "Bo", "Gull"), "05:20", at: "04:30"),
+    timed(sample("c2", :berthing, "Cy", "Puffin"), "05:30", at: "04:20"),
+    timed(sample("c1", :boarding, "Cy", "Puffin"), "05:31", at: "03:40"),
+  ]
+
+  records[2].movement.remark = "by launch"
+  records[4].movement.place = "B4"
+  records
 }
