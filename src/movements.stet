@@ -46,6 +46,23 @@ pub data Record { recorded: Moment, movement: Movement }
 
 pub Record is Json { is_saved = true }
 
+// A record as it was read before there was an `at`, when a member of that name was skipped.
+data UntimedRecord is Json { recorded: Moment, movement: UntimedMovement }
+
+data UntimedMovement {
+  id: Id,
+  kind: Kind,
+  pilot: Name,
+  ship: Name,
+  place: Text = "",
+  remark: Text = "",
+}
+
+fn UntimedRecord.record(self) -> Record {
+  UntimedMovement { id, kind, pilot, ship, place, remark } = @movement
+  Record { recorded: @recorded, movement: Movement { id, kind, pilot, ship, place, remark } }
+}
+
 // When the movement happened, as far as the log knows, in whole seconds.
 pub fn Record.time(self) -> Moment { (@movement.at?.moment() else @recorded).round_down(1s) }
 
@@ -62,14 +79,21 @@ pub fn Record.framed(self) -> List<u8> {
 // Whether a reader takes the payload for this record.
 pub spec fn says(payload: [u8], record: Record) -> Bool {
   is_utf8(payload)
-    and json.means(payload, record)
+    and (json.means(payload, record) or says_only_untimed(payload, record))
     and mentions(payload, json.quoted(record.movement.id))
+}
+
+spec fn says_only_untimed(payload: [u8], record: Record) -> Bool {
+  (every timed: Record { not json.means(payload, timed) })
+    and any untimed: UntimedRecord { json.means(payload, untimed) and untimed.record() == record }
 }
 
 pub fn decode(payload: [u8]) -> Record? {
   claim every record: Record { (result == record) == says(payload, record) }
 
-  record = try json.try_decode<Record>(try payload.utf8())
+  // Another program may have used `at` for something other than a time, and its record still reads.
+  text = try payload.utf8()
+  record = json.try_decode<Record>(text) else (try json.try_decode<UntimedRecord>(text)).record()
 
   // No JSON is refused here. The test is what lets the prover see that a writer's search, which
   // skips the payloads that fail it, skips no record that a reader would list.

@@ -77,3 +77,8 @@ test "without a given time, a movement's time is the second in which it was reco
   (ms, second) = each((0, 0), (999, 0), (1000, 1), (-1, -1))
   expect Record { ..with_remark(""), recorded: Moment.from_ms(ms) }.time().seconds() == second
 }
+
+test "a record whose `at` isn't a time still reads, as it did when that was skipped" {
+  value = each(`"pier 4"`, `""`, `"2025-03-04T03:10"`, "1741057800", "null", `{"berth":4}`)
+  expect read_with_at(value) == with_remark("")
+}
