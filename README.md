@@ -29,6 +29,11 @@ tabs between them. Times are shown in UTC.
 `list` and `aboard` never wait for a lock. If one makes them leave out the log's last record, they
 give its position on standard error, and the exit code is the same.
 
+The board goes by the movements in order of time, and by the log's order where times are equal. So a
+departure that's typed before its boarding still ends it. In case the clock was set back, a movement
+with no given time counts as no earlier than any of that pilot's before it in the log, though its
+own time is shown.
+
 On the board, names of pilots and of ships match whatever their case, and however an accented letter
 is encoded. Invisible characters (Unicode's default-ignorable ones) count as nothing. With those
 gone, any run of white space counts as one space between words, and as nothing at either end. `I`,
@@ -129,6 +134,9 @@ frame's header, so Python also reads and writes logs there by the description ab
 - While the disk is refusing writes, a reader could take a live writer's record for a finished or an
   abandoned one. That needs two writers to take their bytes back, and the next to put as many there,
   each time within a few of the reader's system calls. A later reading is right.
+- After a clock has run ahead, a pilot who had a movement recorded by it can have later movements
+  with `--at` count as too early, so that they don't change the board. One without `--at` always
+  counts, but is then taken to be as late as that wrong time.
 - Names match only as described above. `NordicStar` isn't `Nordic Star`, even with a zero-width space
   in it, `Ase` isn't `Åse`, and a Cyrillic `А` isn't a Latin `A`. A departure under such a name is
   confirmed, and leaves the pilot aboard.

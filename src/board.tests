@@ -1,6 +1,7 @@
 import unicode
 import ./movements { Kind }
 import ./samples { sample }
+import ./times { Time }
 
 table Pilot | typed: Str | person: Str {
   asa       | "Åsa"      | "åsa"
@@ -37,6 +38,79 @@ test "each pilot is on the last ship that they boarded or berthed, until they le
   people: [Str] = ["bo", "åsa"]
   expect board.rows().map(row => row.movement.id.to_int() else -1)
     == people.filter_map(person => latest_aboard(steps, person))
+}
+
+// So few that many times are equal.
+type HalfSeconds = Int where 0 <= it <= 11
+
+data TimedStep { step: Step, recorded: HalfSeconds, at: HalfSeconds? }
+
+fn record_of(number: Int, timed: TimedStep) -> Record {
+  var record = sample("{number}", timed.step.kind, timed.step.pilot.typed, timed.step.ship.typed)
+  record.recorded = Moment.from_ms(500 * timed.recorded)
+  if timed.at is some(at) { record.movement.at = Time.of(Moment.from_ms(500 * at)) }
+  record
+}
+
+fn numbers_aboard(board: Board) -> List<Int> {
+  board.rows().map(row => row.movement.id.to_int() else -1)
+}
+
+// The slow way: sort the whole log, and then go by the rules for one that's in order.
+fn expected_aboard(log: [TimedStep]) -> List<Int> {
+  var seconds = List<Int>()
+  for number, timed in log {
+    var second = (timed.at else timed.recorded) / 2
+    for earlier in log[..number] {
+      if timed.at is none and earlier.step.pilot.person == timed.step.pilot.person {
+        second = max(second, (earlier.at else earlier.recorded) / 2)
+      }
+    }
+
+    seconds.push(second)
+  }
+
+  order = List.filled_by(log.size, number => number).sorted_by(number => (seconds[number], number))
+  steps = order.map(number => log[number].step)
+  people: [Str] = ["bo", "åsa"]
+  people.filter_map(person => latest_aboard(steps, person).map(at => order[at]))
+}
+
+test "after each movement, the board is that of the log so far in order of time" (
+  log: List<TimedStep>,
+) {
+  var board = Board.new()
+  for number, timed in log {
+    board.apply(record_of(number, timed))
+    expect numbers_aboard(board) == expected_aboard(log[..number + 1])
+  }
+}
+
+test "with no given time, the log's order decides, whatever the clock did" (log: List<TimedStep>) {
+  var board = Board.new()
+  for number, timed in log {
+    board.apply(record_of(number, TimedStep { ..timed, at: none }))
+  }
+
+  steps = log.map(timed => timed.step)
+  people: [Str] = ["bo", "åsa"]
+  expect numbers_aboard(board) == people.filter_map(person => latest_aboard(steps, person))
+}
+
+test "movements with different given times make one board, in whatever order they're typed" (
+  steps: List<(Step, u8)>,
+) {
+  var in_order = Board.new(), typed_later = List<(Record, u8)>()
+  for number, (step, turn) in steps {
+    var record = sample("{number}", step.kind, step.pilot.typed, step.ship.typed)
+    record.movement.at = Time.of(Moment.from_seconds(number))
+    in_order.apply(record)
+    typed_later.push((record, turn))
+  }
+
+  var shuffled = Board.new()
+  for (record, _) in typed_later.sorted_by(pair => pair.1) { shuffled.apply(record) }
+  expect shuffled.rows() == in_order.rows()
 }
 
 // Whether the board takes these for one name. That has to be the same for pilots and for ships.

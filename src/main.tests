@@ -9,7 +9,7 @@ import server/scenarios {
 }
 import ./frame
 import ./movements { Kind }
-import ./samples { framed, sample, typed_up_ashore, with_forged_remark }
+import ./samples { framed, sample, timed, typed_up_ashore, with_forged_remark }
 
 fn at_station(scene: fn()) { scenarios.run(main, autostart: false, scene) }
 
@@ -679,7 +679,7 @@ test "aboard shows who is on which ship, even past damage" with scenarios {
     expect run_command("aboard log") == CommandResult {
       exit_code: 1,
       stdout: """
-        PILOT  ABOARD       LATEST    PLACE  RECORDED
+        PILOT  ABOARD       LATEST    PLACE  TIME
         Ann    Nordic Star  berthing         1970-01-01T00:00:00Z
         Bo     Skua         boarding         1970-01-01T00:00:00Z
 
@@ -691,7 +691,7 @@ test "aboard shows who is on which ship, even past damage" with scenarios {
 
 // Both `aboard` and the live view have to end with this board.
 fn expect_board(records: [movements.Record], lines: [Str]) {
-  write_file("log", records.flat_map(record => record.framed()))
+  write_file("log", framed(records))
   printed = "{lines.join("\n")}\n"
   expect run_command("aboard log") == CommandResult { stdout: printed }
 
@@ -724,7 +724,7 @@ test "a pilot whose name was pasted is on the board once" with scenarios {
         sample("b2", :boarding, "Bo Ek", "Tern"),
       ],
       [
-        "PILOT  ABOARD  LATEST    PLACE  RECORDED",
+        "PILOT  ABOARD  LATEST    PLACE  TIME",
         "Bo Ek  Tern    boarding         1970-01-01T00:00:00Z",
       ],
     )
@@ -750,12 +750,49 @@ test "a missing space or accent makes another name, and names are shown as typed
         sample("s2", :departure, "Ase", "Skua"),
       ],
       [
-        "PILOT  ABOARD     LATEST    PLACE  RECORDED",
+        "PILOT  ABOARD     LATEST    PLACE  TIME",
         "Ann    Sea  Tern  boarding         1970-01-01T00:00:00Z",
         "Åse    Skua       boarding         1970-01-01T00:00:00Z",
       ],
     )
   )
+}
+
+fn bo_boards_gull() -> movements.Record {
+  timed(sample("b1", :boarding, "Bo", "Gull"), "05:40", at: "03:00")
+}
+
+test "an earlier job that's typed up later moves nobody, and a departure can be typed first"
+    with scenarios {
+  at_station(() => expect_board(typed_up_ashore() + [bo_boards_gull()], [
+    "PILOT  ABOARD  LATEST    PLACE  TIME",
+    "Ann    Tern    boarding         2025-03-04T05:00:00Z",
+    "Cy     Puffin  berthing  B4     2025-03-04T04:20:00Z",
+  ]))
+}
+
+// Di's berthing was recorded by a clock that had been set back. Ed's and Flo's times are ties.
+fn with_odd_times() -> List<movements.Record> {
+  var records: List<movements.Record> = [
+    timed(sample("d1", :boarding, "Di", "Skua"), "05:00"),
+    timed(sample("d2", :berthing, "di", "Skua"), "04:00"),
+    timed(sample("d3", :departure, "Di", "Skua"), "05:05", at: "04:30"),
+    timed(sample("e1", :boarding, "Ed", "Tern"), "05:10:00.750"),
+    timed(sample("e2", :departure, "Ed", "Tern"), "05:12", at: "05:10"),
+    timed(sample("f2", :departure, "Flo", "Gull"), "05:20", at: "05:15"),
+    timed(sample("f1", :boarding, "Flo", "Gull"), "05:21", at: "05:15"),
+  ]
+
+  records[1].movement.place = "B1"
+  records
+}
+
+test "the log's order decides a tie, and after the clock was set back" with scenarios {
+  at_station(() => expect_board(with_odd_times(), [
+    "PILOT  ABOARD  LATEST    PLACE  TIME",
+    "di     Skua    berthing  B1     2025-03-04T04:00:00Z",
+    "Flo    Gull    boarding         2025-03-04T05:15:00Z",
+  ]))
 }
 
 type Pilot = ann | bo | cy
@@ -888,7 +925,7 @@ test "off a terminal, the live view prints each entry once, and the board when i
       DAMAGE at byte 0 (4 bytes): not a readable record
       1970-01-01T00:00:00Z\ta\tboarding\tAnn\tSkua\t\t\t1970-01-01T00:00:00Z
 
-      PILOT  ABOARD  LATEST    PLACE  RECORDED
+      PILOT  ABOARD  LATEST    PLACE  TIME
       Ann    Skua    boarding         1970-01-01T00:00:00Z
 
 

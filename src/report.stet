@@ -40,7 +40,7 @@ fn fields(record: Record) -> List<Text> {
 }
 
 pub fn board_lines(pilots: Board) -> List<Text> {
-  var rows: List<List<Text>> = [["PILOT", "ABOARD", "LATEST", "PLACE", "RECORDED"]]
+  var rows: List<List<Text>> = [["PILOT", "ABOARD", "LATEST", "PLACE", "TIME"]]
   for record in pilots.rows() {
     movement = record.movement
     rows.push([
@@ -48,7 +48,7 @@ pub fn board_lines(pilots: Board) -> List<Text> {
       safe(movement.ship),
       movement.kind.name,
       safe(movement.place),
-      to_the_second(record.recorded),
+      to_the_second(record.time()),
     ])
   }
 

@@ -13,7 +13,7 @@ test "a short terminal keeps the warnings, and says that the board is cut" {
     "a notice",
     "DAMAGE at byte 7 (2 bytes): not a readable record",
     "",
-    "PILOT  ABOARD  LATEST    PLACE  RECORDED",
+    "PILOT  ABOARD  LATEST    PLACE  TIME",
     "P00    Skua    boarding         1970-01-01T00:00:00Z",
     "(59 more lines don't fit)",
   ]
