@@ -23,8 +23,14 @@ had. It has to be one word, with no invisible character, and a pilot or a ship n
 Everyone who adds needs permission to write the file, and a new one follows the umask. In a folder
 such as /tmp, they also have to own it.
 
-`list` prints the movement's time, id, kind, pilot, ship, place, remark and when it was recorded, with
-tabs between them. Times are shown in UTC.
+A movement's *time* is when it was recorded, unless `add` is given `--at TIME`. A TIME is
+`2025-03-04T03:10`, with optional seconds (`:45`), and then `Z` or an offset such as `+01:00` or
+`-03:30`. A new movement can't be later than the station's clock. Times are compared in whole
+seconds. A retry has to give the same instant, however it's written, or none if the first gave none.
+The log and `list --json` have a given time inside the movement, as `"at":"2025-03-04T03:10:00Z"`.
+
+`list` prints the movement's time, id, kind, pilot, ship, place, remark and when it was recorded,
+with tabs between them. Times are shown in UTC.
 
 `list` and `aboard` never wait for a lock. If one makes them leave out the log's last record, they
 give its position on standard error, and the exit code is the same.
@@ -43,7 +49,7 @@ gone, any run of white space counts as one space between words, and as nothing a
 |-|-|
 | 0 | Done, or confirmed. Fragments aren't errors |
 | 1 | The log has damage, and the rest was read. Or the drill found a fault |
-| 2 | A wrong command line, an unreadable log, or a drill that couldn't run |
+| 2 | A wrong command line, a time in the future, an unreadable log, or a drill that couldn't run |
 | 3 | Not confirmed, so retry with the same id. The same goes for any code not listed here |
 | 4 | Not recorded, because a different movement has that id |
 

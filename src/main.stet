@@ -11,6 +11,7 @@ import ./movements { Kind, Movement, NewId, NewName }
 import ./reader
 import ./report { Tally }
 import ./scan { Entry }
+import ./times { Time, Typed }
 import ./watch
 import ./writer
 
@@ -30,6 +31,7 @@ data Add {
   ship: NewName,
   place: Text = "",  // the berth or the boarding ground
   remark: Text = "",
+  at: Recordable?,       // when it happened, such as 2025-03-04T03:10+01:00, if not just now
   wait: Duration = 10s,  // how long to wait for other writers
   dribble: Duration?,    // for drills: write in parts, and pause this long after each
 }
@@ -43,6 +45,9 @@ data Drill {
   writers: Positive = 4,      // how many to run at once
 }
 
+type Recordable = Typed
+  where Time.of(it.moment) is not none, "is too far in the past or the future to be recorded"
+
 type Positive = Size where it >= 1
 
 Command is cli.Cli
@@ -52,6 +57,7 @@ Add is cli.Cli {
   id as "--id ID"
   pilot as "--pilot NAME"
   ship as "--ship NAME"
+  at as "--at TIME"
 }
 
 const success: u8 = 0
@@ -85,11 +91,14 @@ fn add(log: Path, options: Add) -> u8 {
         ship: options.ship,
         place: options.place,
         remark: options.remark,
+        at: given.at,
       }
+      and given.at?.moment().seconds() == options.at?.moment.seconds()
   }
 
-  Add { kind, id, pilot, ship, place, remark, wait, dribble } = options
-  movement = Movement { id, kind, pilot, ship, place, remark }
+  Add { kind, id, pilot, ship, place, remark, wait, dribble, .. } = options
+  at = if options.at is some(typed) { Time.of(typed.moment) } else { none }
+  movement = Movement { id, kind, pilot, ship, place, remark, at }
 
   // Ctrl-Z is ignored, since it would suspend this writer with the lock in its hands.
   receipt = sockets.receive_signals(
@@ -101,6 +110,7 @@ fn add(log: Path, options: Add) -> u8 {
         id_taken,
         "harborlog: not recorded: a different movement at byte {taken.position} has the id {id}",
       )
+      writer.InTheFuture(refusal) => report_future(refusal.now)
       io.Error(cause) => report_unconfirmed(log, cause)
     }
   }
@@ -109,6 +119,12 @@ fn add(log: Path, options: Add) -> u8 {
   note = if receipt.was_there { " (already recorded)" } else { "" }
   Console.print("confirmed {id} at byte {receipt.position}{note}")
   success
+}
+
+fn report_future(now: Moment) -> u8 {
+  clock = report.to_the_second(now)
+  io.print_error("harborlog: not recorded: --at is in the future. The station's clock says {clock}")
+  failed
 }
 
 fn report_unconfirmed(log: Path, cause: io.Error) -> u8 {

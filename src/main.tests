@@ -9,7 +9,7 @@ import server/scenarios {
 }
 import ./frame
 import ./movements { Kind }
-import ./samples { framed, sample, timed, typed_up_ashore, with_forged_remark }
+import ./samples { framed, on_the_day, sample, timed, typed_up_ashore, with_forged_remark }
 
 fn at_station(scene: fn()) { scenarios.run(main, autostart: false, scene) }
 
@@ -238,6 +238,93 @@ test "a retry has to spell its names exactly, though the board would match them"
       exit_code: 4,
       stderr: "harborlog: not recorded: a different movement at byte 0 has the id a1\n",
     }
+  })
+}
+
+// Moves the station's clock to a time on 2025-03-04. It only moves by whole milliseconds.
+fn set_clock(clock: Str) {
+  now = main_host().run_function(() => Clock.now())
+  scenarios.move_clock(on_the_day(clock) - now.round_down(1ms))
+}
+
+test "a given time is kept in the movement in UTC, beside when it was recorded" with scenarios {
+  at_station(() => {
+    set_clock("05:40")
+    write_file("log", framed(typed_up_ashore()))
+    expect run_command(
+      "add log boarding --id b1 --pilot Bo --ship Gull --at 2025-03-03T23:30-03:30"
+    ).exit_code == 0
+    expect (read_file("log") else "").ends_with(`"remark":"","at":"2025-03-04T03:00:00Z"}}` + "\n")
+    expect run_command("list log").stdout
+      .ends_with("2025-03-04T03:00:00Z\tb1\tboarding\tBo\tGull\t\t\t2025-03-04T05:40:00Z\n")
+  })
+}
+
+const not_a_time =
+  "has to be a real date and time with Z or an offset, as in 2025-03-04T03:10+01:00"
+
+test "add refuses what isn't a time, or is one that no record can hold" with scenarios {
+  at_station(() => {
+    expect run_command("{boarding("a1")} --at={each("", "2025-03-04T03:10", "2025-02-29T03:10Z")}")
+      == refusal("--at {not_a_time}")
+    expect run_command(
+      "{boarding("a1")} --at {each("0000-01-01T00:00+00:01", "9999-12-31T23:59-00:01")}"
+    ) == refusal("--at: is too far in the past or the future to be recorded")
+    expect read_file("log") is none
+  })
+}
+
+test "a new movement can be in the clock's own second, and no later" with scenarios {
+  at_station(() => {
+    if each(false, true) { write_file("log", sample("old").framed()) }
+    before = read_file("log")
+    set_clock("05:00:00.500")
+    at = each("2025-03-04T05:00:01Z", "2025-03-04T04:01-01:00", "2999-03-04T06:00Z")
+    expect run_command("{boarding("a1")} --at {at}") == CommandResult {
+      exit_code: 2,
+      stderr: "harborlog: not recorded: --at is in the future. "
+        + "The station's clock says 2025-03-04T05:00:00Z\n",
+    }
+
+    expect read_file("log") == before
+    expect run_command("{boarding("a1")} --at 2025-03-04T06:00+01:00").exit_code == 0
+  })
+}
+
+test "a retry has to give the same instant, however it's written and whatever the clock says"
+    with scenarios {
+  at_station(() => {
+    log = framed(typed_up_ashore())
+    write_file("log", log)
+    set_clock(each("06:00", "01:00"))
+    position = typed_up_ashore()[0].framed().size
+    same = each("2025-03-04T02:10Z", "2025-03-04T03:10+01:00", "2025-03-03T22:40:00-03:30")
+    expect run_command("{boarding("a1")} --at {same}")
+      == CommandResult { stdout: "confirmed a1 at byte {position} (already recorded)\n" }
+
+    others: [Str] = ["", "--at 2025-03-04T02:10:01Z", "--at 2025-03-04T02:10+01:00"]
+    for other in others {
+      expect run_command("{boarding("a1")} {other}") == CommandResult {
+        exit_code: 4,
+        stderr: "harborlog: not recorded: a different movement at byte {position} has the id a1\n",
+      }
+    }
+
+    // This was recorded at that very time, but with no --at.
+    expect run_command("{boarding("a3")} --ship Tern --at 2025-03-04T05:00Z").exit_code == 4
+    expect read_file_bytes("log") == log
+  })
+}
+
+test "two writers at once who spell one time differently add one movement" with scenarios {
+  at_station(() => {
+    set_clock("06:00")
+    times: [Str] = ["2025-03-04T02:10Z", "2025-03-04T03:10:00+01:00"]
+    results =
+      simulate(only: [], () => tasks.map(times, at => run_command("{boarding("a1")} --at {at}")))
+    expect results.map(result => copy result.stdout).sorted()
+      == ["confirmed a1 at byte 0\n", "confirmed a1 at byte 0 (already recorded)\n"]
+    expect ids_listed() == ["a1"]
   })
 }
 

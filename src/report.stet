@@ -10,7 +10,7 @@ import ./scan { Entry }
 
 fn safe(text: Str) -> Text { printf.replace_control_chars(text) }
 
-fn to_the_second(moment: Moment) -> Text { time.Timestamp.of(moment).format_fixed(0) }
+pub fn to_the_second(moment: Moment) -> Text { time.Timestamp.of(moment).format_fixed(0) }
 
 fn span(position: Size, size: Size) -> Text {
   "at byte {position} ({size.with_noun("byte", "bytes")})"

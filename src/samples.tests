@@ -16,7 +16,7 @@ pub fn with_forged_remark(id: Str) -> Record {
 
 pub fn framed(records: [Record]) -> List<u8> { records.flat_map(record => record.framed()) }
 
-fn on_the_day(clock: Str) -> Moment {
+pub fn on_the_day(clock: Str) -> Moment {
   time.Date.of(2025, 3, 4)?.at(time.TimeOfDay.parse(clock) else panic("no time of day"))
     else panic("no date")
 }

@@ -1,5 +1,5 @@
 // Times, which are always compared in whole seconds.
-import time { Timestamp, UnixSeconds }
+import time { Date, TimeOfDay, Timestamp, UnixSeconds }
 
 // A time that a record can hold. It has no zone and no fraction, so `==` means the same second.
 pub type Time { unix: UnixSeconds }
@@ -21,3 +21,39 @@ pub fn Time.of(moment: Moment) -> Time? {
 }
 
 pub fn Time.moment(self) -> Moment { @unix.moment() }
+
+// A TIME on the command line. Its offset can take it just outside the years that a record can hold.
+pub data Typed { moment: Moment }
+
+pub Typed is Shown {
+  fn text(self) -> Text { "{Timestamp.of(@moment)}" }
+}
+
+pub Typed is FromText {
+  misfit = "has to be a real date and time with Z or an offset, as in 2025-03-04T03:10+01:00"
+
+  fn read(text: Str) -> Typed? { Typed { moment: try parse(text) } }
+}
+
+// This is stricter than RFC 3339, except that the seconds are optional.
+fn parse(text: Str) -> Moment? {
+  (date, rest) = text.cut('T')
+  zoned = try rest
+  zone_start = try zoned.bytes.find_where(c => c is 'Z' | '+' | '-')
+  clock = zoned.bytes[..zone_start]
+  if clock.has('.') { return none }
+
+  local = (try Date.parse(date)).at(try TimeOfDay.parse(clock))
+  local - try parse_offset(zoned.bytes[zone_start..])
+}
+
+fn parse_offset(zone: [u8]) -> Duration? {
+  if zone == "Z" { return 0s }
+  [sign, _, _, ':', _, _] = zone else return none
+  size = Duration.from_ms((try TimeOfDay.parse(zone[1..])).ms_since_midnight())
+  match sign {
+    '+' => size
+    '-' => -size
+    else => none
+  }
+}

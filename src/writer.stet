@@ -14,6 +14,9 @@ pub data Receipt { position: Size, was_there: Bool }
 // The log has another movement with this id.
 pub data IdTaken { position: Size }
 
+// The movement is new, and its time is later than the clock's.
+pub data InTheFuture { now: Moment }
+
 // Returns once the movement is on the disk, whether this call put it there or an earlier one did.
 pub fn record(path: Path, movement: Movement, wait: Duration, dribble: Duration?) -> Receipt {
   proved require movement.is_legible()
@@ -63,12 +66,18 @@ pub fn record(path: Path, movement: Movement, wait: Duration, dribble: Duration?
       }
   }
 
+  // What it writes didn't happen after it was recorded.
+  claim before Record.framed(written) { written.time() <= written.recorded }
+
   // If it didn't write the movement, it found that very one.
   claim if succeeds {
     io.Appender.add returned _
       or add_slowly returned _
       or any find(_, _, _) returned some(found) { found.movement == movement }
   }
+
+  // A turn would create the log, which a movement that's refused shouldn't.
+  if movement.at is not none and not io.exists(path) { _ = recorded_now(movement) }
 
   // The turn isn't `append_only`, so it takes back its own bytes if the disk refuses them. Bytes
   // whose flush failed would still read back, and a retry would confirm what isn't on the disk.
@@ -79,14 +88,21 @@ pub fn record(path: Path, movement: Movement, wait: Duration, dribble: Duration?
   if earlier is some(found) {
     if found.movement != movement { fail IdTaken { position } }
   } else {
+    // Only a new movement is held to the clock, which may have been set back before a retry.
+    bytes = recorded_now(movement).framed()
     in_flight.mark(turn.file, position)
-    bytes = Record { recorded: Clock.now(), movement }.framed()
     if dribble is some(pause) { add_slowly(edit turn, bytes, pause) } else { turn.add(bytes) }
   }
 
   // A retry flushes too, since the first writer may have been killed before its own flush.
   turn.sync()
   Receipt { position, was_there: earlier is not none }
+}
+
+fn recorded_now(movement: Movement) -> Record {
+  now = Clock.now()
+  if movement.at is some(at) and at.moment() > now { fail InTheFuture { now } }
+  Record { recorded: now, movement }
 }
 
 // A turn flushes the folder that `path` is in. If that's a link, the log's own name is in another.
