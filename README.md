@@ -38,7 +38,8 @@ give its position on standard error, and the exit code is the same.
 The board goes by the movements in order of time, and by the log's order where times are equal. So a
 departure that's typed before its boarding still ends it. In case the clock was set back, a movement
 with no given time counts as no earlier than any of that pilot's before it in the log, though its
-own time is shown.
+own time is shown. `aboard LOG --at TIME` prints the board made from just the movements whose time
+is TIME or earlier, and that TIME may be in the future.
 
 On the board, names of pilots and of ships match whatever their case, and however an accented letter
 is encoded. Invisible characters (Unicode's default-ignorable ones) count as nothing. With those

@@ -7,7 +7,7 @@ import ./board { Board }
 import ./drill
 import ./in_flight { Extent }
 import ./lock_holder
-import ./movements { Kind, Movement, NewId, NewName }
+import ./movements { Kind, Movement, NewId, NewName, Record }
 import ./reader
 import ./report { Tally }
 import ./scan { Entry }
@@ -19,7 +19,7 @@ import ./writer
 type Command =
   | add(log: cli.File, Add)          // record a movement, and confirm it once it's on the disk
   | list(log: cli.File, Listing)     // print every movement
-  | aboard(log: cli.File)            // print which pilot is aboard which ship
+  | aboard(log: cli.File, Aboard)    // print which pilot is aboard which ship
   | watch(log: cli.File)             // keep a live view of that open
   | check(log: cli.File)             // print the position of every fragment and all damage
   | drill(new_log: cli.File, Drill)  // kill writers at random, and check what they leave
@@ -38,6 +38,10 @@ data Add {
 
 data Listing {
   json: Bool,  // print each as a line of JSON, with its text exactly as it was given
+}
+
+data Aboard {
+  at: Typed?,  // as it was at this time, such as 2025-03-04T03:10+01:00
 }
 
 data Drill {
@@ -59,6 +63,8 @@ Add is cli.Cli {
   ship as "--ship NAME"
   at as "--at TIME"
 }
+
+Aboard is cli.Cli { at as "--at TIME" }
 
 const success: u8 = 0
 const damage_found: u8 = 1
@@ -148,10 +154,15 @@ fn list(log: Path, as_json: Bool) -> u8 {
   exit_code
 }
 
-fn aboard(log: Path) -> u8 {
+fn aboard(log: Path, at: Typed?) -> u8 {
+  // Nothing that happened later has any effect.
+  claim before Board.apply(_, record) {
+    if at is some(last) { record.time() <= last.moment }
+  }
+
   var pilots = Board.new(), exit_code = success
   extent = reader.read_all(log, entry => match entry.finding {
-    :record(record) => pilots.apply(record)
+    :record(record) => if had_happened(record, at) { pilots.apply(record) }
     :fragment => {}
     :damage => exit_code = warn_of_damage(entry)
   })
@@ -159,6 +170,10 @@ fn aboard(log: Path) -> u8 {
   warn_if_left_out(extent)
   for line in report.board_lines(pilots) { Console.print(line) }
   exit_code
+}
+
+fn had_happened(record: Record, at: Typed?) -> Bool {
+  if at is some(last) { record.time() <= last.moment } else { true }
 }
 
 fn warn_of_damage(entry: Entry) -> u8 {
@@ -197,8 +212,8 @@ fn run_drill(log: Path, options: Drill) -> u8 {
 
 fn Command.log(self) -> Path {
   match self {
-    :add(log, _) | :list(log, _) | :drill(log, _) => log.path()
-    :aboard(log) | :watch(log) | :check(log) => log.path()
+    :add(log, _) | :list(log, _) | :aboard(log, _) | :drill(log, _) => log.path()
+    :watch(log) | :check(log) => log.path()
   }
 }
 
@@ -234,7 +249,7 @@ fn run(command: Command) -> u8 {
   match command {
     :add(log, options) => add(log.path(), options)
     :list(log, options) => list(log.path(), options.json)
-    :aboard(log) => aboard(log.path())
+    :aboard(log, options) => aboard(log.path(), options.at)
     :watch(log) => {
       watch.run(log.path())
       success

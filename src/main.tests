@@ -776,6 +776,17 @@ test "aboard shows who is on which ship, even past damage" with scenarios {
   })
 }
 
+test "damage is reported wherever it is, whatever time is asked for" with scenarios {
+  at_station(() => {
+    write_file("log", concat([sample("a").framed(), "junk"]))
+    expect run_command("aboard log --at 1969-01-01T00:00Z") == CommandResult {
+      exit_code: 1,
+      stdout: "No pilot is aboard.\n",
+      stderr: "harborlog: DAMAGE at byte 150 (4 bytes): not a readable record\n",
+    }
+  })
+}
+
 // Both `aboard` and the live view have to end with this board.
 fn expect_board(records: [movements.Record], lines: [Str]) {
   write_file("log", framed(records))
@@ -882,6 +893,39 @@ test "the log's order decides a tie, and after the clock was set back" with scen
   ]))
 }
 
+test "aboard looks back to any time, which counts as part of the past" with scenarios {
+  at_station(() => {
+    write_file("log", framed(typed_up_ashore() + [bo_boards_gull()]))
+    expect run_command("aboard log --at 2025-03-04T04:40+01:00") == CommandResult {
+      stdout: """
+        PILOT  ABOARD  LATEST    PLACE  TIME
+        Bo     Gull    boarding         2025-03-04T03:00:00Z
+        Cy     Puffin  boarding         2025-03-04T03:40:00Z
+
+        """,
+    }
+
+    expect rows_at("03:39:59") == ["Ann Skua", "Bo Gull"]
+    expect run_command("aboard log --at 0000-01-01T00:00+01:00").stdout == "No pilot is aboard.\n"
+    expect run_command("aboard log --at 9999-12-31T23:59-03:30") == run_command("aboard log")
+    expect run_command("aboard log --at 2025-03-04T03:10") == refusal("--at {not_a_time}")
+  })
+}
+
+fn rows_at(clock: Str) -> List<Text> {
+  rows_in(run_command("aboard log --at 2025-03-04T{clock}Z").stdout)
+}
+
+test "looking back goes by a movement's own second, and a later one has no effect" with scenarios {
+  at_station(() => {
+    write_file("log", framed(with_odd_times()[..4]))
+    expect rows_at("04:00") == ["di Skua"]
+    expect rows_at("04:30").is_empty()
+    expect rows_at("05:00") == ["di Skua"]
+    expect rows_at("05:10") == ["di Skua", "Ed Tern"]
+  })
+}
+
 type Pilot = ann | bo | cy
 type Ship = skua | tern
 type Fate = whole | torn | damaged
@@ -938,7 +982,12 @@ test "a lock on the whole log hides only its end, and list and aboard say where"
       }
     }
 
-    commands: [Str] = ["list log", "list log --json", "aboard log"]
+    commands: [Str] = [
+      "list log",
+      "list log --json",
+      "aboard log",
+      "aboard log --at 1969-01-01T00:00Z",
+    ]
     write_file("log", log[..last_start])
     without_the_end = commands.map(command => run_command(command))
 
