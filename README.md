@@ -14,6 +14,9 @@ Build it with `stet release -o out/harborlog`, and put `out` on your PATH.
     harborlog watch harbor.log     # the same, live, with the latest entries. Ctrl-C ends it
     harborlog add harbor.log departure --id 0106-ann-3 --pilot Ann --ship Skua
     harborlog list harbor.log      # every movement. --json keeps its text exactly
+    harborlog add harbor.log boarding --id 0304-bo-1 --pilot Bo --ship Tern --at 2025-03-04T03:10Z
+    harborlog aboard harbor.log --at 2025-03-04T04:40+01:00                    # the board as it was
+    harborlog list harbor.log --from 2025-03-04T00:00Z --to 2025-03-05T00:00Z  # a day's sheet
     harborlog check harbor.log     # the position of every fragment and all damage
     harborlog drill drill.log      # kills writers at random on a new log, and checks the result
 
@@ -30,7 +33,10 @@ seconds. A retry has to give the same instant, however it's written, or none if 
 The log and `list --json` have a given time inside the movement, as `"at":"2025-03-04T03:10:00Z"`.
 
 `list` prints the movement's time, id, kind, pilot, ship, place, remark and when it was recorded,
-with tabs between them. Times are shown in UTC.
+with tabs between them. Times are shown in UTC. It keeps the log's order, unless it's given
+`--from TIME`, `--to TIME` or both. Then it prints just the movements from the first time up to but
+not including the second, sorted by time, with ties in the log's order. An empty or backward period
+prints none. Damage anywhere in the log is reported, whatever time or period is asked for.
 
 `list` and `aboard` never wait for a lock. If one makes them leave out the log's last record, they
 give its position on standard error, and the exit code is the same.

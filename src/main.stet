@@ -37,7 +37,9 @@ data Add {
 }
 
 data Listing {
-  json: Bool,  // print each as a line of JSON, with its text exactly as it was given
+  json: Bool,    // print each as a line of JSON, with its text exactly as it was given
+  from: Typed?,  // print just those from this time on, in order of time
+  to: Typed?,    // print just those before this time, in order of time
 }
 
 data Aboard {
@@ -64,6 +66,7 @@ Add is cli.Cli {
   at as "--at TIME"
 }
 
+Listing is cli.Cli { from as "--from TIME", to as "--to TIME" }
 Aboard is cli.Cli { at as "--at TIME" }
 
 const success: u8 = 0
@@ -142,16 +145,29 @@ fn report_unconfirmed(log: Path, cause: io.Error) -> u8 {
   not_confirmed
 }
 
-fn list(log: Path, as_json: Bool) -> u8 {
-  var exit_code = success
+fn list(log: Path, options: Listing) -> u8 {
+  var sheet = List<(Moment, Text)>(), exit_code = success
   extent = reader.read_all(log, entry => match entry.finding {
-    :record(record) => Console.print(if as_json { json.encode(record) } else { report.line(entry) })
+    :record(record) => if options.covers(record.time()) {
+      line = if options.json { json.encode(record) } else { report.line(entry) }
+      if options.has_period() { sheet.push((record.time(), line)) } else { Console.print(line) }
+    }
     :fragment => {}
     :damage => exit_code = warn_of_damage(entry)
   })
 
+  // The sort is stable, so ties stay in the log's order.
+  sheet.sort_by_int(row => row.0.seconds())
+  for (_, line) in sheet { Console.print(line) }
   warn_if_left_out(extent)
   exit_code
+}
+
+fn Listing.has_period(self) -> Bool { @from is not none or @to is not none }
+
+fn Listing.covers(self, time: Moment) -> Bool {
+  if @from is some(start) and time < start.moment { return false }
+  if @to is some(end) { time < end.moment } else { true }
 }
 
 fn aboard(log: Path, at: Typed?) -> u8 {
@@ -248,7 +264,7 @@ fn run(command: Command) -> u8 {
 
   match command {
     :add(log, options) => add(log.path(), options)
-    :list(log, options) => list(log.path(), options.json)
+    :list(log, options) => list(log.path(), options)
     :aboard(log, options) => aboard(log.path(), options.at)
     :watch(log) => {
       watch.run(log.path())

@@ -10,6 +10,7 @@ import server/scenarios {
 import ./frame
 import ./movements { Kind }
 import ./samples { framed, on_the_day, sample, timed, typed_up_ashore, with_forged_remark }
+import ./times { Time }
 
 fn at_station(scene: fn()) { scenarios.run(main, autostart: false, scene) }
 
@@ -182,6 +183,60 @@ test "list shows a movement's time first and when it was recorded last, in the l
     lines = run_command("list log --json").stdout.lines().map(line => copy line)
     expect lines[0].ends_with(`"remark":""}}`)
     expect lines[1].ends_with(`"remark":"","at":"2025-03-04T02:10:00Z"}}`)
+  })
+}
+
+test "a day's sheet is sorted by time, and has its start but not its end" with scenarios {
+  at_station(() => {
+    write_file("log", framed(typed_up_ashore() + [bo_boards_gull()]))
+    expect run_command("list log --from 2025-03-04T03:40Z --to 2025-03-04T05:00:00Z")
+      == CommandResult {
+        stdout: """
+          2025-03-04T03:40:00Z\ta2\tdeparture\tAnn\tSkua\t\tby launch\t2025-03-04T05:11:00Z
+          2025-03-04T03:40:00Z\tc1\tboarding\tCy\tPuffin\t\t\t2025-03-04T05:31:00Z
+          2025-03-04T04:20:00Z\tc2\tberthing\tCy\tPuffin\tB4\t\t2025-03-04T05:30:00Z
+          2025-03-04T04:30:00Z\tb2\tdeparture\tBo\tGull\t\t\t2025-03-04T05:20:00Z
+
+          """,
+      }
+
+    option = each("--from", "--to")
+    expect run_command("list log {option} 2025-03-04") == refusal("{option} {not_a_time}")
+  })
+}
+
+type Second = Int where 0 <= it <= 5
+data Times { recorded: Second, has_fraction: Bool, at: Second? }
+
+test "list prints just the period's movements by time, with ties in the log's order" (
+  log: List<Times>,
+  from: Second?,
+  to: Second?,
+) with scenarios {
+  at_station(() => {
+    var records = List<movements.Record>()
+    for number, Times { recorded, has_fraction, at } in log {
+      var record =
+        timed(sample("{number}"), "03:00:0{recorded}{if has_fraction { ".750" } else { "" }}")
+      if at is some(second) { record.movement.at = Time.of(on_the_day("03:00:0{second}")) }
+      records.push(record)
+    }
+
+    var period = "", expected = List<movements.Record>()
+    if from is some(second) { period.add(" --from 2025-03-04T03:00:0{second}Z") }
+    if to is some(second) { period.add(" --to 2025-03-04T04:00:0{second}+01:00") }
+    for second in (from else 0)..(to else 6) {
+      for number, each in log {
+        if (each.at else each.recorded) == second { expected.push(records[number]) }
+      }
+    }
+
+    if period == "" { expected = copy records }
+    write_file("log", framed(expected))
+    printed = [run_command("list log").stdout, run_command("list log --json").stdout]
+    write_file("log", framed(records))
+    expect run_command("list log{period}") == CommandResult { stdout: printed[0] }
+    expect run_command("list log --json{period}") == CommandResult { stdout: printed[1] }
   })
 }
 
@@ -779,9 +834,14 @@ test "aboard shows who is on which ship, even past damage" with scenarios {
 test "damage is reported wherever it is, whatever time is asked for" with scenarios {
   at_station(() => {
     write_file("log", concat([sample("a").framed(), "junk"]))
-    expect run_command("aboard log --at 1969-01-01T00:00Z") == CommandResult {
+    (command, stdout) = each(
+      ("aboard log --at 1969-01-01T00:00Z", "No pilot is aboard.\n"),
+      ("list log --to 1969-01-01T00:00Z", ""),
+      ("list log --from 2025-03-04T00:00Z --to 2025-03-03T00:00Z", ""),
+    )
+    expect run_command(command) == CommandResult {
       exit_code: 1,
-      stdout: "No pilot is aboard.\n",
+      stdout,
       stderr: "harborlog: DAMAGE at byte 150 (4 bytes): not a readable record\n",
     }
   })
@@ -987,6 +1047,8 @@ test "a lock on the whole log hides only its end, and list and aboard say where"
       "list log --json",
       "aboard log",
       "aboard log --at 1969-01-01T00:00Z",
+      "list log --from 1969-01-01T00:00Z",
+      "list log --to 1969-01-01T00:00Z",
     ]
     write_file("log", log[..last_start])
     without_the_end = commands.map(command => run_command(command))
