@@ -21,6 +21,16 @@ spec fn is_current(history: [Record], record: Record) -> Bool {
   whereabouts.is_current(movements_of(history, pilot_of(record)), record)
 }
 
+proof fn a_row_is_its_pilots_own(history: [Record], pilot: Str, record: Record) {
+  claim if whereabouts.is_current(movements_of(history, pilot), record) {
+    pilot_of(record) == pilot and history.has(record)
+  }
+
+  prove if whereabouts.is_current(movements_of(history, pilot), record) {
+    movements_of(history, pilot).has(record)
+  }
+}
+
 pub fn Board.new() -> Board {
   claim result.history.is_empty()
 
@@ -51,7 +61,23 @@ pub fn Board.rows(self) -> List<Record> {
 
   var aboard = Map<Text, Record>()
   for pilot, known in @pilots {
+    invariant every name: Text {
+      aboard.get(name) == if _rest.has(name) { none } else { @pilots.get(name)?.aboard }
+    }
+
     if known.aboard is some(record) { aboard[pilot] = record }
+  }
+
+  prove every pilot, record in aboard {
+    pilot == pilot_of(record) and is_current(@history, record)
+  } by {
+    a_row_is_its_pilots_own(@history, pilot, record)
+  }
+
+  prove every record: Record {
+    if is_current(@history, record) { aboard.get(pilot_of(record)) == record }
+  } by {
+    a_row_is_its_pilots_own(@history, pilot_of(record), record)
   }
 
   aboard.entry_list().sorted_by(entry => entry.key[..]).map(entry => entry.value)

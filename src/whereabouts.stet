@@ -18,6 +18,9 @@ pub type Whereabouts {
     if still_holds(@history, at) { @aboard == record }
   }
   claim if @aboard is some(record) { is_current(@history, record) }
+  claim @latest == latest_time(@history) and @boarded <= @latest
+  claim is_last_boarding(@history, @boarded)
+  claim has_departures(@history, @boarded, @left)
 
 spec fn ship_of(record: Record) -> Text { names.key(record.movement.ship) }
 
@@ -32,6 +35,7 @@ spec fn latest_time(history: [Record]) -> Int {
 // The clock may have been set back, so a movement with no given time counts as no earlier than any
 // before it in the log.
 spec fn counts_as(history: [Record], at: Int) -> Int {
+  opaque
   if not 0 <= at < history.size { return before_any }
   own = history[at].time().seconds()
   if history[at].movement.at is none { max(own, latest_time(history[..at])) } else { own }
@@ -59,6 +63,86 @@ pub spec fn is_current(history: [Record], record: Record) -> Bool {
   any at in 0..history.size { history[at] == record and still_holds(history, at) }
 }
 
+spec fn is_last_boarding(history: [Record], time: Int) -> Bool {
+  (every at, record in history {
+    if record.movement.kind is not :departure { counts_as(history, at) <= time }
+  })
+    and (time == before_any or any at in 0..history.size {
+      history[at].movement.kind is not :departure and counts_as(history, at) == time
+    })
+}
+
+// Whether `left` makes up no departure, and has each ship's last one if that's after `since`.
+spec fn has_departures(history: [Record], since: Int, left: Map<Text, Int>) -> Bool {
+  (every ship, time in left {
+    any at in 0..history.size {
+      history[at].movement.kind is :departure
+        and ship_of(history[at]) == ship
+        and counts_as(history, at) == time
+    }
+  })
+    and every at, record in history {
+      if record.movement.kind is :departure and counts_as(history, at) > since {
+        left.get(ship_of(record)) is some(time) and time >= counts_as(history, at)
+      }
+    }
+}
+
+proof fn a_new_movement_reorders_no_others(history: [Record], record: Record) {
+  claim latest_time(history + [record]) == max(latest_time(history), record.time().seconds())
+  claim every at in 0..history.size {
+    counts_as(history + [record], at) == counts_as(history, at)
+      and counts_as(history, at) <= latest_time(history)
+  } by {
+    prove (history + [record])[..at] == history[..at]
+  }
+
+  claim counts_as(history + [record], history.size)
+    == if record.movement.at is none {
+      latest_time(history + [record])
+    } else {
+      record.time().seconds()
+    }
+
+  prove (history + [record])[..history.size] == history
+}
+
+proof fn only_the_last_boarding_can_hold(history: [Record], time: Int, left: Map<Text, Int>) {
+  spec newest = history.size - 1
+
+  require history.size > 0, history[newest].movement.kind is not :departure
+  require counts_as(history, newest) == time
+  require is_last_boarding(history, time), has_departures(history, time, left)
+
+  claim every at in 0..newest { not still_holds(history, at) }
+  claim still_holds(history, newest)
+    == not (left.get(ship_of(history[newest])) is some(when) and when > time)
+}
+
+// Whether each movement has a given time, and no two have the same one.
+pub spec fn has_distinct_times(history: [Record]) -> Bool {
+  every i, record in history {
+    record.movement.at is not none
+      and every j in 0..history.size { j == i or history[j].time() != record.time() }
+  }
+}
+
+// Then it makes no difference in what order they were typed.
+pub proof fn the_order_of_typing_is_ignored(one: [Record], other: [Record], record: Record) {
+  require has_distinct_times(one), has_distinct_times(other)
+  require every each: Record { one.has(each) == other.has(each) }
+
+  claim is_current(one, record) == is_current(other, record)
+}
+
+// With no given time, the log's order decides, as it did before there was `--at`.
+pub proof fn the_clock_reorders_nothing(history: [Record], earlier: Size, later: Size) {
+  require every record in history { record.movement.at is none }
+  require earlier < history.size, later < history.size
+
+  claim comes_after(history, later, earlier) == (later > earlier)
+}
+
 pub fn Whereabouts.new() -> Whereabouts {
   claim result.history.is_empty()
 
@@ -84,6 +168,7 @@ pub fn Whereabouts.apply(edit self, record: Record) {
       }
   }
 
+  proof a_new_movement_reorders_no_others(@history, record)
   @history = proof_only(@history + [record])
   own = record.time().seconds()
   @latest = max(@latest, own)
@@ -105,6 +190,7 @@ pub fn Whereabouts.apply(edit self, record: Record) {
 
   has_left =
     time < @latest and @left.get(names.key(record.movement.ship)) is some(when) and when > time
+  proof only_the_last_boarding_can_hold(@history, time, @left)
   @boarded = time
   @aboard = if has_left { none } else { record }
 }
