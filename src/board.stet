@@ -25,10 +25,6 @@ proof fn a_row_is_its_pilots_own(history: [Record], pilot: Str, record: Record) 
   claim if whereabouts.is_current(movements_of(history, pilot), record) {
     pilot_of(record) == pilot and history.has(record)
   }
-
-  prove if whereabouts.is_current(movements_of(history, pilot), record) {
-    movements_of(history, pilot).has(record)
-  }
 }
 
 pub fn Board.new() -> Board {
@@ -46,6 +42,15 @@ pub fn Board.apply(edit self, record: Record) {
       @pilots.get(other)?.aboard == (old @pilots).get(other)?.aboard
     }
   }
+
+  // The record joins its own pilot's movements, and nobody else's.
+  prove every pilot: Text {
+    movements_of(@history + [record], pilot)
+      == movements_of(@history, pilot) + if pilot == pilot_of(record) { [record] } else { [] }
+  }
+
+  // A pilot who is new to the board has had none.
+  prove if not @pilots.has(pilot_of(record)) { movements_of(@history, pilot_of(record)).is_empty() }
 
   @history = proof_only(@history + [record])
   @pilots.get_or_insert(names.key(record.movement.pilot), Whereabouts.new()).apply(record)

@@ -103,8 +103,6 @@ proof fn a_new_movement_reorders_no_others(history: [Record], record: Record) {
     } else {
       record.time().seconds()
     }
-
-  prove (history + [record])[..history.size] == history
 }
 
 proof fn only_the_last_boarding_can_hold(history: [Record], time: Int, left: Map<Text, Int>) {
@@ -122,8 +120,9 @@ proof fn only_the_last_boarding_can_hold(history: [Record], time: Int, left: Map
 // Whether each movement has a given time, and no two have the same one.
 pub spec fn has_distinct_times(history: [Record]) -> Bool {
   every i, record in history {
-    record.movement.at is not none
-      and every j in 0..history.size { j == i or history[j].time() != record.time() }
+    record.movement.at is not none and every j in 0..history.size {
+      j == i or history[j].time().seconds() != record.time().seconds()
+    }
   }
 }
 
@@ -133,6 +132,32 @@ pub proof fn the_order_of_typing_is_ignored(one: [Record], other: [Record], reco
   require every each: Record { one.has(each) == other.has(each) }
 
   claim is_current(one, record) == is_current(other, record)
+
+  holds_in_any_order(one, other, record)
+  holds_in_any_order(other, one, record)  // The same goes the other way.
+}
+
+proof fn holds_in_any_order(one: [Record], other: [Record], record: Record) {
+  require has_distinct_times(one), has_distinct_times(other)
+  require every each: Record { one.has(each) == other.has(each) }
+
+  claim if is_current(one, record) { is_current(other, record) }
+
+  // Every movement counts as its own time, in both.
+  prove every at, each in one {
+    counts_as(one, at) == each.time().seconds() and other.has(each)
+  }
+
+  prove every at, each in other {
+    counts_as(other, at) == each.time().seconds() and one.has(each)
+  }
+
+  // So whatever comes after a record in the one does in the other.
+  prove every i in 0..one.size {
+    every j in 0..other.size {
+      if one[i] == other[j] and still_holds(one, i) { still_holds(other, j) }
+    }
+  }
 }
 
 // With no given time, the log's order decides, as it did before there was `--at`.
