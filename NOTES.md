@@ -30,8 +30,7 @@
 - A departure is the pilot leaving the ship, and a berthing leaves the pilot aboard.
 - A movement without `--at` that's first written by a late retry counts as happening then.
 - `add` looks for the id before it looks at the clock, so an id that's taken gets exit 4 even with a
-  time in the future. The clock is read once the writer has its turn. A movement that's refused as
-  in the future creates no log.
+  time in the future. A movement that's refused as in the future creates no log.
 - A TIME has a capital `T` and `Z`, no `24:00` or leap second, and an offset of at most `23:59`. One
   that's given to `add` has to fall in the years 0 to 9999 in UTC.
 - In `aboard --at`, a movement that's left out has no effect at all, even on the order of the rest.

@@ -73,6 +73,8 @@ gone, any run of white space counts as one space between words, and as nothing a
   no timeout, and hold nobody up.
 - **A stalled lock holder** keeps its lock, since it could wake and write. Other writers give up
   after `--wait` (10 s) and name its process, which is safe to kill.
+- **The board** reads the log once, and never sorts it. For each pilot it keeps the latest boarding
+  or berthing, and any departures after that.
 - **The drill** runs real writers that write in parts, freezes and kills them, and retries them.
   Every remark in it holds a forged record. A reader follows along, and has to agree with the
   finished log.
@@ -93,7 +95,8 @@ nothing is wrong is only tested, and so is that it won't print into its own log.
    The search finds one exactly when a reader would list one. That rests on a quick test for the id,
    which readers apply to every record too, and which is checked on every write. That no spelling
    of an id in JSON fails it is only tested. No id that's written has an invisible character, and
-   each name has a visible one. The refusals' words are only tested.
+   each name has a visible one. The refusals' words are only tested, and so is that two spellings of
+   an instant are read as one time.
 3. A writer locks the byte where its record will begin before it writes. A reader calls a record
    unfinished only if it found that byte locked. It takes in the log's last record or fragment only
    if it twice found the byte unlocked, with the log's size the same before and after. That these
@@ -109,14 +112,21 @@ nothing is wrong is only tested, and so is that it won't print into its own log.
    Handing the entries on and printing them are only tested, and so is that the view notices a log
    that's been replaced, damaged or restored.
 6. After any series of records, the board's rows are exactly the pilots whose latest boarding or
-   berthing has no later departure from that ship, each once and with that record. Matching names,
-   giving the board each record of the log, and printing it are only tested.
+   berthing has no later departure from that ship, each once and with that record. "Latest" and
+   "later" go by the board's order, as described above. `aboard --at` gives the board no movement
+   from after its TIME. Matching names, working out a record's time, giving the board each other
+   record of the log, and printing it are only tested.
 7. Readers take no lock, and a writer asks for its lock with the limit in `--wait`. That it then
    gives up in time is only tested.
-8. That older logs still read is only tested.
+8. Among a pilot's movements with no given time, the board's order is the log's, whatever the clock
+   did. That older logs still read is only tested.
 9. If the reader stops short of the log's end, `list` and `aboard` print a warning for that position
    on standard error, unless they fail. Its words are only tested, and so is that it's printed just
    once, and at no other time.
+10. If each of a pilot's movements has a different given time, the same ones in any order give that
+    pilot the same row, or none. That covers the ones up to any past moment too.
+11. `add` writes no movement whose time is later than its `recorded`. That this is the station's
+    clock is only tested, and so is that a retry is confirmed whatever the clock says.
 
 ## What's only tested
 
@@ -125,11 +135,13 @@ confirmed may be repeated, and nothing may be lost outside the first of the limi
 also act between any two of a reader's calls, and readers are frozen at each of theirs. Other tests
 cover the exact report for a changed byte, stalled writers, a log that's renamed, removed or
 replaced during a write, a log that's changed or copied in under the live view, names that are typed
-in many ways, and the boards that `aboard` and `watch` print, at any width.
+in many ways, the forms of a TIME, the periods that `list` prints, and the boards that `aboard` and
+`watch` print, at any width.
 
 The scripts in test/ run the drill, a frozen writer, another program's lock, Ctrl-Z, a log that's
-moved and a million movements on a real disk. The code and the claims share one description of a
-frame's header, so Python also reads and writes logs there by the description above.
+moved and a million movements, in and out of order, on a real disk. The code and the claims share
+one description of a frame's header, so Python also reads and writes logs there by the description
+above.
 
 ## Limits
 
@@ -162,4 +174,8 @@ frame's header, so Python also reads and writes logs there by the description ab
 - `watch` takes a checksum of the whole log at each look, which is at least once a second. With a
   million movements, that's about 25 ms. While a backup is being copied in, it shows the part so
   far.
+- The board remembers every pilot in the log, and the ships that each has left since their latest
+  boarding or berthing, since a movement that's typed later may need them. That's about 3 MB in all
+  for a million ordinary movements, but 90 MB if all are departures from different ships, and 180 MB
+  if they name half a million pilots. With a period, `list` holds all the lines that it will print.
 - The log has to be on a local disk. Readers and writers hold its longest line in memory.
