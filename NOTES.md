@@ -1,9 +1,10 @@
 # Notes
 
 ## Open questions
-- **Should a record whose `at` isn't a time be called damage?** It isn't, and reads as a movement
-  with no given time. Only another program could write one, and it read that way before `--at`
-  (rule 8). So a script that misspells a time in the log itself isn't told.
+- **What should a retry with `--ago` have to match?** The same command names a later instant each
+  time it's run, and still has to be confirmed (rule 2). So its SPAN is counted back from when the
+  movement with that id was recorded, and not from the retry. A pilot who allows for the delay, and
+  retries `20m` as `21m`, gets exit 4, and nothing is added.
 
 ## Rules that must always hold
 1. A movement that was confirmed is never lost, whoever is killed and even if the power fails.
@@ -18,9 +19,10 @@
 8. Every movement that could be read before can still be read, with its text unchanged. A log
    with no given time in it has the same pilots aboard the same ships as before there was `--at`.
 9. If `list` or `aboard` leaves out a confirmed movement because of a lock, I'm told.
-10. If each of my movements has a different `--at`, the board is the same in whatever order they're
-    typed, now and for any past moment.
+10. If each of my movements has a different given time, the board is the same in whatever order
+    they're typed, now and for any past moment.
 11. No new movement is given a time that's later than the station's clock.
+12. A movement that I give with `--ago` has a time exactly that long before it was recorded.
 
 ## Other rules that a user would notice
 - A command whose output or errors are sent to its own log does nothing, and exits with 2.
@@ -28,11 +30,13 @@
 - `add` confirms nothing if the log is renamed, removed or replaced during its write. A writer that
   was still waiting for its turn adds to the file that has the name by then.
 - A departure is the pilot leaving the ship, and a berthing leaves the pilot aboard.
-- A movement without `--at` that's first written by a late retry counts as happening then.
+- A movement with no given time that's first written by a late retry counts as happening then.
 - `add` looks for the id before it looks at the clock, so an id that's taken gets exit 4 even with a
   time in the future. A movement that's refused as in the future creates no log.
 - A TIME has a capital `T` and `Z`, no `24:00` or leap second, and an offset of at most `23:59`. One
   that's given to `add` has to fall in the years 0 to 9999 in UTC.
+- A SPAN's numbers may be zero or begin with zeros, and its minutes may pass 59, as in `0h05m` and
+  `1h90m`.
 - In `aboard --at`, a movement that's left out has no effect at all, even on the order of the rest.
   It and `list` choose by a movement's own time, whatever that counts as in the board's order.
 - No movement is refused for what the board says. A boarding or a berthing puts the pilot on that

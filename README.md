@@ -162,6 +162,8 @@ above.
 - After a clock has run ahead, a pilot who had a movement recorded by it can have later movements
   with `--at` count as too early, so that they don't change the board. One without `--at` always
   counts, but is then taken to be as late as that wrong time.
+- A record whose `at` isn't a time isn't damage, and reads as a movement with no given time. Only
+  another program could write one, so a script that misspells a time in the log itself isn't told.
 - Names match only as described above. `NordicStar` isn't `Nordic Star`, even with a zero-width space
   in it, `Ase` isn't `Åse`, and a Cyrillic `А` isn't a Latin `A`. A departure under such a name is
   confirmed, and leaves the pilot aboard.
