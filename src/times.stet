@@ -57,3 +57,31 @@ fn parse_offset(zone: [u8]) -> Duration? {
     else => none
   }
 }
+
+const max_span_minutes = 24 * 60
+
+type SpanMinutes = Int where 1 <= it <= max_span_minutes
+
+// A SPAN on the command line: whole hours, whole minutes, or both in that order.
+pub data Span { minutes: SpanMinutes }
+
+pub Span is Shown {
+  fn text(self) -> Text { "{@minutes}m" }
+}
+
+pub Span is FromText {
+  misfit = "has to be whole hours, minutes or both, from 1m to 24h, as in 20m or 1h30m"
+
+  fn read(text: Str) -> Span? {
+    hours_end = text.find('h').map(at => at + 1) else 0
+    hours = try parse_count(text.bytes[..hours_end], "h")
+    minutes = try parse_count(text.bytes[hours_end..], "m")
+    Span { minutes: try SpanMinutes.of(hours * 60 + minutes) }
+  }
+}
+
+// Reads one part of a SPAN, which may have been left out.
+fn parse_count(part: [u8], unit: Str) -> Int? {
+  if part.is_empty() { return 0 }
+  (try part.strip_suffix(unit)).parse_digits_max(10, max_span_minutes)
+}
