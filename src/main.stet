@@ -11,7 +11,7 @@ import ./movements { Kind, Movement, NewId, NewName, Record }
 import ./reader
 import ./report { Tally }
 import ./scan { Entry }
-import ./times { Time, Typed }
+import ./times { Span, Time, Typed }
 import ./watch
 import ./writer
 
@@ -32,9 +32,10 @@ data Add {
   place: Text = "",  // the berth or the boarding ground
   remark: Text = "",
   at: Recordable?,       // when it happened, such as 2025-03-04T03:10+01:00, if not just now
+  ago: Span?,            // or how long ago it happened, such as 20m or 1h30m, up to 24h
   wait: Duration = 10s,  // how long to wait for other writers
   dribble: Duration?,    // for drills: write in parts, and pause this long after each
-}
+} where at is none or ago is none, "--ago and --at can't both be given"
 
 data Listing {
   json: Bool,    // print each as a line of JSON, with its text exactly as it was given
@@ -64,6 +65,7 @@ Add is cli.Cli {
   pilot as "--pilot NAME"
   ship as "--ship NAME"
   at as "--at TIME"
+  ago as "--ago SPAN"
 }
 
 Listing is cli.Cli { from as "--from TIME", to as "--to TIME" }
@@ -90,8 +92,9 @@ fn add(log: Path, options: Add) -> u8 {
   claim if result == success { writer.record returned _ }
 
   // What's recorded is what was typed, in the log that was named.
-  claim before writer.record(path, given, patience, _) {
+  claim before writer.record(path, given, span, patience, _) {
     path == log
+      and span == options.ago
       and patience == options.wait
       and given == Movement {
         id: options.id,
@@ -105,14 +108,14 @@ fn add(log: Path, options: Add) -> u8 {
       and given.at?.moment().seconds() == options.at?.moment.seconds()
   }
 
-  Add { kind, id, pilot, ship, place, remark, wait, dribble, .. } = options
+  Add { kind, id, pilot, ship, place, remark, ago, wait, dribble, .. } = options
   at = if options.at is some(typed) { Time.of(typed.moment) } else { none }
   movement = Movement { id, kind, pilot, ship, place, remark, at }
 
   // Ctrl-Z is ignored, since it would suspend this writer with the lock in its hands.
   receipt = sockets.receive_signals(
     [:tstp],
-    _ => writer.record(log, movement, wait, dribble),
+    _ => writer.record(log, movement, ago, wait, dribble),
   ) catch e {
     return match e {
       writer.IdTaken(taken) => io.report(

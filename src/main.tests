@@ -2,6 +2,7 @@
 import file_details
 import sim
 import tasks
+import time
 import unicode
 import server/scenarios {
   CommandResult, read_file_bytes, check_concurrent, main_host, power_loss, read_file, run_command,
@@ -380,6 +381,95 @@ test "two writers at once who spell one time differently add one movement" with 
     expect results.map(result => copy result.stdout).sorted()
       == ["confirmed a1 at byte 0\n", "confirmed a1 at byte 0 (already recorded)\n"]
     expect ids_listed() == ["a1"]
+  })
+}
+
+test "a movement's time is exactly its SPAN before it's recorded, even across midnight"
+    with scenarios {
+  at_station(() => {
+    set_clock(each("00:10:07", "00:10:07.750"))
+    (span, at) = each(
+      ("1m", "2025-03-04T00:09:07Z"),
+      ("20m", "2025-03-03T23:50:07Z"),
+      ("1h30m", "2025-03-03T22:40:07Z"),
+      ("24h", "2025-03-03T00:10:07Z"),
+    )
+    expect run_command("{boarding("a1")} --ago {span}")
+      == CommandResult { stdout: "confirmed a1 at byte 0\n" }
+    expect run_command("list log").stdout
+      == "{at}\ta1\tboarding\tAnn\tSkua\t\t\t2025-03-04T00:10:07Z\n"
+
+    ending = `"remark":"","at":` + json.quote(at) + "}}\n"
+    expect (read_file("log") else "").ends_with(ending)
+    expect run_command("list log --json").stdout.ends_with(ending)
+  })
+}
+
+test "a writer that has waited for its turn counts its SPAN back from then" with scenarios {
+  at_station(() => {
+    stalled = start_slow_writer("a1")
+    patient = start_command("{boarding("a2")} --ago 20m --wait 5m")
+    wait(1m)
+    set_clock("05:00")
+    stalled.signal(:kill)
+    expect patient.wait_for_exit(1s) == 0
+    expect run_command("list log").stdout
+      == "2025-03-04T04:40:00Z\ta2\tboarding\tAnn\tSkua\t\t\t2025-03-04T05:00:00Z\n"
+  })
+}
+
+test "a wrong SPAN is refused, as is one beside --at, and neither touches the log" with scenarios {
+  at_station(() => {
+    if each(false, true) { write_file("log", sample("old").framed()) }
+    before = read_file("log")
+    span = each("''", "20", "0m", "1.5h", "30s", "24h1m", "-5m", "'1h 30m'")
+    expect run_command("{boarding("a1")} --ago {span}")
+      == refusal("--ago has to be whole hours, minutes or both, from 1m to 24h, as in 20m or 1h30m")
+    expect run_command("{boarding("a1")} --ago 20m --at 2025-03-04T06:00Z")
+      == refusal("--ago and --at can't both be given")
+    expect read_file("log") == before
+  })
+}
+
+test "only add takes --ago, and its help shows it" with scenarios {
+  at_station(() => {
+    expect run_command("{each("list", "aboard", "watch", "check", "drill")} log --ago 20m")
+      == refusal("unknown option --ago")
+    expect run_command("add --help").stdout.contains("--ago SPAN")
+  })
+}
+
+test "a retry has to give the same SPAN, however it's written and whatever the clock says"
+    with scenarios {
+  at_station(() => {
+    set_clock("05:00:00.750")
+    expect run_command("{boarding("a1")} --ago 90m").exit_code == 0
+    before = read_file("log")
+    set_clock(each("05:00:01", "05:01", "23:00", "01:00"))
+    expect run_command(
+      "{boarding("a1")} {each("--ago 90m", "--ago 1h30m", "--at 2025-03-04T03:30Z")}"
+    ) == CommandResult { stdout: "confirmed a1 at byte 0 (already recorded)\n" }
+
+    others: [Str] = ["", "--ago 89m", "--ago 91m", "--ago 90m --ship Tern"]
+    for other in others {
+      expect run_command("{boarding("a1")} {other}") == CommandResult {
+        exit_code: 4,
+        stderr: "harborlog: not recorded: a different movement at byte 0 has the id a1\n",
+      }
+    }
+
+    expect read_file("log") == before
+  })
+}
+
+test "--ago is no retry of a movement with no given time, even one from the year 0" with scenarios {
+  at_station(() => {
+    recorded = each("2025-03-04T04:40:00Z", "0000-01-01T00:00:00Z")
+    moment = time.parse(recorded) else panic("no time")
+    write_file("log", movements.Record { ..sample("a1"), recorded: moment }.framed())
+    expect run_command("list log").stdout.starts_with(recorded)
+    set_clock("05:00")
+    expect run_command("{boarding("a1")} --ago 20m").exit_code == 4
   })
 }
 

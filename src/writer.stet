@@ -8,6 +8,7 @@ import ./in_flight
 import ./movements { Movement, Record }
 import ./pieces
 import ./scan
+import ./times { Span, Time }
 
 pub data Receipt { position: Size, was_there: Bool }
 
@@ -17,9 +18,24 @@ pub data IdTaken { position: Size }
 // The movement is new, and its time is later than the clock's.
 pub data InTheFuture { now: Moment }
 
+// Whether the record is of this movement, and has the time that `ago` gives it, if any.
+spec fn is_record_of(saved: Record, movement: Movement, ago: Span?) -> Bool {
+  span = ago else return saved.movement == movement
+  Movement { ..saved.movement, at: none } == movement
+    and saved.movement.at is some(at)
+    and saved.recorded.seconds() - at.moment().seconds() == span.minutes * 60
+}
+
 // Returns once the movement is on the disk, whether this call put it there or an earlier one did.
-pub fn record(path: Path, movement: Movement, wait: Duration, dribble: Duration?) -> Receipt {
+pub fn record(
+  path: Path,
+  movement: Movement,
+  ago: Span?,
+  wait: Duration,
+  dribble: Duration?,
+) -> Receipt {
   proved require movement.is_legible()
+  proved require movement.at is none or ago is none
 
   // It succeeds only after a flush, and writes nothing after that flush.
   claim if succeeds { io.Appender.sync returned _ }
@@ -62,7 +78,7 @@ pub fn record(path: Path, movement: Movement, wait: Duration, dribble: Duration?
   claim before io.Appender.sync(turn) {
     (find returned some(_) and turn.added.is_empty())
       or any Record.framed(written) returned bytes {
-        written.movement == movement and turn.added == bytes
+        is_record_of(written, movement, ago) and turn.added == bytes
       }
   }
 
@@ -73,11 +89,16 @@ pub fn record(path: Path, movement: Movement, wait: Duration, dribble: Duration?
   claim if succeeds {
     io.Appender.add returned _
       or add_slowly returned _
-      or any find(_, _, _) returned some(found) { found.movement == movement }
+      or any find(_, _, _) returned some(found) { is_record_of(found.record, movement, ago) }
+  }
+
+  // However late a retry comes, it isn't refused for the record that an earlier try wrote.
+  claim if fails IdTaken(_) {
+    any find(_, _, _) returned some(found) { not is_record_of(found.record, movement, ago) }
   }
 
   // A turn would create the log, which a movement that's refused shouldn't.
-  if movement.at is not none and not io.exists(path) { _ = recorded_now(movement) }
+  if movement.at is not none and not io.exists(path) { _ = recorded_now(movement, ago) }
 
   // The turn isn't `append_only`, so it takes back its own bytes if the disk refuses them. Bytes
   // whose flush failed would still read back, and a retry would confirm what isn't on the disk.
@@ -86,10 +107,13 @@ pub fn record(path: Path, movement: Movement, wait: Duration, dribble: Duration?
   earlier = find(turn.file, turn.size, movement.id)
   position = earlier?.position else turn.size
   if earlier is some(found) {
-    if found.movement != movement { fail IdTaken { position } }
+    // A retry comes later than the first try, so its `ago` counts back from when that was recorded.
+    if recorded_at(found.record.recorded, movement, ago) != found.record {
+      fail IdTaken { position }
+    }
   } else {
     // Only a new movement is held to the clock, which may have been set back before a retry.
-    bytes = recorded_now(movement).framed()
+    bytes = recorded_now(movement, ago).framed()
     in_flight.mark(turn.file, position)
     if dribble is some(pause) { add_slowly(edit turn, bytes, pause) } else { turn.add(bytes) }
   }
@@ -99,10 +123,16 @@ pub fn record(path: Path, movement: Movement, wait: Duration, dribble: Duration?
   Receipt { position, was_there: earlier is not none }
 }
 
-fn recorded_now(movement: Movement) -> Record {
+fn recorded_now(movement: Movement, ago: Span?) -> Record {
   now = Clock.now()
   if movement.at is some(at) and at.moment() > now { fail InTheFuture { now } }
-  Record { recorded: now, movement }
+  recorded_at(now, movement, ago) else panic("the clock is outside the years 0 to 9999")
+}
+
+// Returns none if `ago` leads to a time that no record can hold.
+fn recorded_at(recorded: Moment, take movement: Movement, ago: Span?) -> Record? {
+  if ago is some(span) { movement.at = try Time.of(recorded - span.minutes * 1m) }
+  Record { recorded, movement }
 }
 
 // A turn flushes the folder that `path` is in. If that's a link, the log's own name is in another.
@@ -125,7 +155,7 @@ fn add_slowly(edit turn: io.Appender, bytes: [u8], pause: Duration) {
   }
 }
 
-data Found { position: Size, movement: Movement }
+data Found { position: Size, record: Record }
 
 // Whether no record that begins before `position` has this id.
 spec fn lacks_id(log: [u8], position: Int, id: Str) -> Bool {
@@ -134,16 +164,14 @@ spec fn lacks_id(log: [u8], position: Int, id: Str) -> Bool {
   }
 }
 
-spec fn has_movement(log: [u8], position: Int, movement: Movement) -> Bool {
-  any end: Size, record: Record {
-    scan.has_record(log, position, end, record) and record.movement == movement
-  }
+spec fn has_record_at(log: [u8], position: Int, record: Record) -> Bool {
+  any end: Size { scan.has_record(log, position, end, record) }
 }
 
 // Whether this is a right answer to a search of the log as far as `position`.
 spec fn answers(found: Found?, log: [u8], position: Int, id: Str) -> Bool {
   match found {
-    some(it) => it.movement.id == id and has_movement(log, it.position, it.movement)
+    some(it) => it.record.movement.id == id and has_record_at(log, it.position, it.record)
     none => lacks_id(log, position, id)
   }
 }
@@ -175,7 +203,7 @@ fn find(file: io.File, size: Size, id: Str) -> Found? {
       }
 
       if scan.record_with_id(bytes[cuts[i - 1]..cuts[i]], id, quoted_id) is some(record) {
-        found = Found { position: start + cuts[i - 1], movement: record.movement }
+        found = Found { position: start + cuts[i - 1], record }
       }
     }
 
