@@ -187,6 +187,16 @@ test "list shows a movement's time first and when it was recorded last, in the l
   })
 }
 
+test "a record whose `at` isn't a time is listed as having none, and isn't damage" with scenarios {
+  at_station(() => {
+    payload = json.encode(timed(sample("c1", :boarding, "Cy", "Puffin"), "05:30"))
+    write_file("log", frame.encode(payload.replace(`"remark":""`, `"remark":"","at":"noon"`)))
+    expect run_command("list log") == CommandResult {
+      stdout: "2025-03-04T05:30:00Z\tc1\tboarding\tCy\tPuffin\t\t\t2025-03-04T05:30:00Z\n",
+    }
+  })
+}
+
 test "a day's sheet is sorted by time, and has its start but not its end" with scenarios {
   at_station(() => {
     write_file("log", framed(typed_up_ashore() + [bo_boards_gull()]))
@@ -523,6 +533,28 @@ test "kills and disk errors lose nothing confirmed, and no retry appears twice" 
   at_station(() => {
     write_and_retry(except: :power_loss)
     expect ids_listed().sorted() == ["a1", "a2", "old"]
+  })
+}
+
+test "writers at once with one SPAN add one movement, despite kills, power cuts and late retries"
+    with scenarios {
+  at_station(() => {
+    spans: [Str] = ["90m", "1h30m"]
+    results = simulate(
+      except: [:error],
+      () => tasks.map(spans, span => run_command("{boarding("a1")} --ago {span}")),
+    )
+    expect results.all(result => result.exit_code != 4)
+
+    wait(5m)
+    retry = run_command("{boarding("a1")} --ago 90m")
+    expect retry.exit_code == 0
+    if results.any(result => result.stdout.starts_with("confirmed")) {
+      expect retry.stdout.ends_with("(already recorded)\n")
+    }
+
+    power_loss()
+    expect ids_listed() == ["a1"]
   })
 }
 
@@ -1073,6 +1105,35 @@ test "looking back goes by a movement's own second, and a later one has no effec
     expect rows_at("04:30").is_empty()
     expect rows_at("05:00") == ["di Skua"]
     expect rows_at("05:10") == ["di Skua", "Ed Tern"]
+  })
+}
+
+test "the board and a period take a time from --ago as they take one from --at" with scenarios {
+  at_station(() => {
+    log = timed(sample("a1"), "05:00").framed()
+    write_file("log", log)
+    set_clock("07:00")
+    expect run_command("add log departure --id a2 --pilot Ann --ship Skua --ago 1h30m")
+      == CommandResult { stdout: "confirmed a2 at byte {log.size}\n" }
+    expect run_command("aboard log") == CommandResult { stdout: "No pilot is aboard.\n" }
+    expect rows_at("05:29:59") == ["Ann Skua"]
+    expect rows_at("05:30").is_empty()
+    expect run_command("list log --from 2025-03-04T05:30Z --to 2025-03-04T05:30:01Z").stdout
+      == "2025-03-04T05:30:00Z\ta2\tdeparture\tAnn\tSkua\t\t\t2025-03-04T07:00:00Z\n"
+  })
+}
+
+test "a movement with --ago keeps its own time after a clock that ran ahead" with scenarios {
+  at_station(() => {
+    var ahead = sample("b2", :boarding, "Bo", "Tern")
+    ahead.recorded = time.parse("2999-03-04T05:00:00Z") else panic("no time")
+    write_file("log", ahead.framed())
+    expect run_command("add log boarding --id b1 --pilot Bo --ship Gull --ago 24h")
+      == CommandResult { stdout: "confirmed b1 at byte {ahead.framed().size}\n" }
+    expect run_command("aboard log").stdout.lines() == [
+      "PILOT  ABOARD  LATEST    PLACE  TIME",
+      "Bo     Tern    boarding         2999-03-04T05:00:00Z",
+    ]
   })
 }
 
