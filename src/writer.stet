@@ -85,6 +85,13 @@ pub fn record(
   // What it writes didn't happen after it was recorded.
   claim before Record.framed(written) { written.time() <= written.recorded }
 
+  // With `ago`, the two times that a reader is shown differ by just that, to the second.
+  claim before Record.framed(written) {
+    if ago is some(span) {
+      written.recorded.round_down(1s) - written.time() == span.minutes * 1m
+    }
+  }
+
   // If it didn't write the movement, it found that very one.
   claim if succeeds {
     io.Appender.add returned _
