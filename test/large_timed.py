@@ -1,7 +1,7 @@
 #!/usr/bin/env python3
 # A million movements with given times, in the board's worst order: every departure is typed before
 # any boarding, and no two jobs are on one ship.
-import os, subprocess, time, zlib
+import calendar, os, subprocess, time, zlib
 
 jobs = 500_000
 template = (
@@ -12,6 +12,10 @@ template = (
 
 def at(minute):
     return time.strftime("%Y-%m-%dT%H:%M:%SZ", time.gmtime(1_600_000_000 + 60 * minute))
+
+
+def seconds(shown):
+    return calendar.timegm(time.strptime(shown, "%Y-%m-%dT%H:%M:%SZ"))
 
 
 def run(*args):
@@ -45,3 +49,12 @@ assert run("aboard", "timed.log") == "No pilot is aboard.\n"
 
 assert ids("--from", at(0)) == [f"m{n}" for n in range(2 * jobs)]
 assert ids("--from", at(1000), "--to", at(2440)) == [f"m{n}" for n in range(1000, 2440)]
+
+# By the real clock, the retry comes in a later second than the first try.
+recent = "add timed.log boarding --id recent --pilot P0 --ship Skua --ago 24h".split()
+confirmation = run(*recent)
+time.sleep(1)
+assert run(*recent) == confirmation.replace("\n", " (already recorded)\n")
+[line] = run("list", "timed.log", "--from", at(last + 1)).splitlines()
+fields = line.split("\t")
+assert seconds(fields[7]) - seconds(fields[0]) == 24 * 3600
