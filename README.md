@@ -12,7 +12,7 @@ Build it with `stet release -o out/harborlog`, and put `out` on your PATH.
     harborlog add harbor.log berthing --id 0106-ann-2 --pilot Ann --ship Skua --place B4
     harborlog aboard harbor.log    # which pilot is aboard which ship
     harborlog watch harbor.log     # the same, live, with the latest entries. Ctrl-C ends it
-    harborlog add harbor.log departure --id 0106-ann-3 --pilot Ann --ship Skua
+    harborlog add harbor.log departure --id 0106-ann-3 --pilot Ann --ship Skua --ago 20m
     harborlog list harbor.log      # every movement. --json keeps its text exactly
     harborlog add harbor.log boarding --id 0304-bo-1 --pilot Bo --ship Tern --at 2025-03-04T03:10Z
     harborlog aboard harbor.log --at 2025-03-04T04:40+01:00                    # the board as it was
@@ -26,11 +26,18 @@ had. It has to be one word, with no invisible character, and a pilot or a ship n
 Everyone who adds needs permission to write the file, and a new one follows the umask. In a folder
 such as /tmp, they also have to own it.
 
-A movement's *time* is when it was recorded, unless `add` is given `--at TIME`. A TIME is
-`2025-03-04T03:10`, with optional seconds (`:45`), and then `Z` or an offset such as `+01:00` or
-`-03:30`. A new movement can't be later than the station's clock. Times are compared in whole
-seconds. A retry has to give the same instant, however it's written, or none if the first gave none.
-The log and `list --json` have a given time inside the movement, as `"at":"2025-03-04T03:10:00Z"`.
+A movement's *time* is when it was recorded, unless `add` is given one by `--at TIME` or by
+`--ago SPAN`, which can't be used together. A new movement can't be later than the station's clock.
+Times are compared in whole seconds. The log and `list --json` have a given time inside the
+movement, as `"at":"2025-03-04T03:10:00Z"`, whichever option gave it.
+
+- A TIME is `2025-03-04T03:10`, with optional seconds (`:45`), and then `Z` or an offset such as
+  `+01:00` or `-03:30`.
+- A SPAN is whole hours, whole minutes or both, as in `2h`, `90m` or `1h30m`, from `1m` to `24h`.
+  The movement's time is exactly that long before it's recorded.
+
+A retry has to give the same instant, however it's written, or none if the first gave none. Its SPAN
+counts back from when the movement was recorded, so **retry with the same SPAN**, however late.
 
 `list` prints the movement's time, id, kind, pilot, ship, place, remark and when it was recorded,
 with tabs between them. Times are shown in UTC. It keeps the log's order, unless it's given
@@ -127,6 +134,9 @@ nothing is wrong is only tested, and so is that it won't print into its own log.
     pilot the same row, or none. That covers the ones up to any past moment too.
 11. `add` writes no movement whose time is later than its `recorded`. That this is the station's
     clock is only tested, and so is that a retry is confirmed whatever the clock says.
+12. With `--ago`, the record that `add` writes, or confirms as already there, has a time exactly the
+    SPAN before its `recorded`, in whole seconds. A retry that finds such a record of its movement
+    isn't refused as a different one. Reading a SPAN and printing the two times are only tested.
 
 ## What's only tested
 
@@ -160,8 +170,10 @@ above.
   abandoned one. That needs two writers to take their bytes back, and the next to put as many there,
   each time within a few of the reader's system calls. A later reading is right.
 - After a clock has run ahead, a pilot who had a movement recorded by it can have later movements
-  with `--at` count as too early, so that they don't change the board. One without `--at` always
-  counts, but is then taken to be as late as that wrong time.
+  with `--at` or `--ago` count as too early, so that they don't change the board. One with neither
+  always counts, but is then taken to be as late as that wrong time.
+- `--ago` counts back from the write. So if `add` waits for its turn, or it takes a retry to write
+  the movement, its time is later by that delay.
 - A record whose `at` isn't a time isn't damage, and reads as a movement with no given time. Only
   another program could write one, so a script that misspells a time in the log itself isn't told.
 - Names match only as described above. `NordicStar` isn't `Nordic Star`, even with a zero-width space
