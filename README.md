@@ -88,55 +88,57 @@ gone, any run of white space counts as one space between words, and as nothing a
 
 ## What's proved
 
-The numbers are those of the rules in NOTES.md. What's proved about a file supposes that the part
-being read doesn't change meanwhile, and that calls return. The kernel's locks and flushes, and
-Stet's libraries for files, JSON and Unicode, are taken on trust. That a command succeeds when
-nothing is wrong is only tested, and so is that it won't print into its own log.
+Each rule below has its number in NOTES.md, and is followed by the part of it that's proved. These
+gaps apply to all of them:
 
-1. `add` confirms only after a flush that follows its last write. By then it has added one frame of
-   the movement that it was given, or found that same movement in the log. Adding a frame, or any
-   beginning of one, to any log loses no record and makes up none. Readers change no file, and a
-   writer only appends, or takes back its own bytes. What a flush survives is only tested, and so
-   is that the log's name is flushed too, even behind a link.
-2. `add` writes only if a search of the whole log, during its turn, found no record with the id.
-   The search finds one exactly when a reader would list one. That rests on a quick test for the id,
-   which readers apply to every record too, and which is checked on every write. That no spelling
-   of an id in JSON fails it is only tested. No id that's written has an invisible character, and
-   each name has a visible one. The refusals' words are only tested, and so is that two spellings of
-   an instant are read as one time.
-3. A writer locks the byte where its record will begin before it writes. A reader calls a record
-   unfinished only if it found that byte locked. It takes in the log's last record or fragment only
-   if it twice found the byte unlocked, with the log's size the same before and after. That these
-   looks are enough while writers come and go is only tested. A frame that's cut short anywhere is
-   judged a fragment.
-4. A framed movement reads back as itself, and no record begins inside it or inside its fragment.
-   This needs a payload with no RS or LF, which is checked on every write.
-5. The entries that a reader makes cover the settled part of the file in order, with no gap or
-   overlap, however its windows fall. Each record and fragment is what the file has at that
-   position, and none lies in what's called damage. A frame with one changed byte is judged damaged.
-   If that byte has become RS or LF it cuts the frame in two, and the part that has it is no
-   fragment, unless it's the last byte. The live view never resumes in the middle of a record.
-   Handing the entries on and printing them are only tested, and so is that the view notices a log
-   that's been replaced, damaged or restored.
-6. After any series of records, the board's rows are exactly the pilots whose latest boarding or
-   berthing has no later departure from that ship, each once and with that record. "Latest" and
-   "later" go by the board's order, as described above. `aboard --at` gives the board no movement
-   from after its TIME. Matching names, working out a record's time, giving the board each other
-   record of the log, and printing it are only tested.
-7. Readers take no lock, and a writer asks for its lock with the limit in `--wait`. That it then
-   gives up in time is only tested.
-8. Among a pilot's movements with no given time, the board's order is the log's, whatever the clock
-   did. That older logs still read is only tested.
-9. If the reader stops short of the log's end, `list` and `aboard` print a warning for that position
-   on standard error, unless they fail. Its words are only tested, and so is that it's printed just
-   once, and at no other time.
-10. If each of a pilot's movements has a different given time, the same ones in any order give that
-    pilot the same row, or none. That covers the ones up to any past moment too.
-11. `add` writes no movement whose time is later than its `recorded`. That this is the station's
-    clock is only tested, and so is that a retry is confirmed whatever the clock says.
-12. With `--ago`, the record that `add` writes, or confirms as already there, has a time exactly the
-    SPAN before its `recorded`, in whole seconds. A retry that finds such a record of its movement
-    isn't refused as a different one. Reading a SPAN and printing the two times are only tested.
+- The proofs trust the kernel's locks and flushes, and Stet's libraries for files, JSON and Unicode.
+  They suppose that calls return, and that the part of the log being read doesn't change meanwhile.
+- Reading the command line is only tested, including a TIME or a SPAN. So is working out a record's
+  time, and so is getting what a reader finds to the board and onto the screen.
+- That a command succeeds when nothing is wrong is only tested.
+
+1. **A confirmed movement is never lost.** `add` confirms only after it has written your movement or
+   found it in the log, and then flushed the log. Adding a record, or part of one, loses no other
+   and makes up none. Readers change no file, and a writer only appends, or takes back its own
+   bytes. That a flushed log and its name outlast a power cut is only tested, and a failing disk can
+   break this rule (see Limits).
+2. **A retry appears only once.** `add` writes only if it has searched the whole log during its
+   turn, and found no record with the id. The search finds one exactly when a reader would. No id
+   that's written has an invisible character, and each name has a visible one. That an id is
+   recognized however another program spelled it in JSON is only tested. For `add`'s own records,
+   that's checked on every write.
+3. **A record that's being written is told from an abandoned one.** A writer locks its record's
+   first byte before it writes, and a reader calls a record unfinished only if it found that byte
+   locked. A record that's cut short anywhere is taken for a fragment, and never for a movement or
+   damage. That a reader never takes a live writer's record for a finished or abandoned one is only
+   tested.
+4. **Nothing in a remark can pass for a record.** A record reads back as the movement that was
+   written, and no other record begins inside it, even if it's cut short. This needs its JSON to
+   have no RS or LF, which is checked on every write.
+5. **Damage is reported with its position, and what follows can be read.** A reader accounts for
+   every byte once, in order, up to any record that's still being written. Each record or fragment
+   that it finds is really at that position, and none is hidden in what it calls damage. A record
+   with one changed byte can't pass for a mere fragment or two, unless its last byte has become RS.
+   `watch` never resumes in the middle of a record. That it notices a log that's been replaced,
+   damaged or restored is only tested.
+6. **The board has each pilot once, on the right ship.** It has exactly the pilots whose latest
+   boarding or berthing has no later departure from that ship, in the board's order as described
+   above. `aboard --at` uses no movement from after its TIME. Matching names is only tested.
+7. **A stalled program can't leave you without an answer.** Readers take no lock, and a writer asks
+   for its lock with the limit in `--wait`. That it then gives up in time is only tested.
+8. **Older logs read as before.** If none of a pilot's movements has a given time, the board takes
+   them in the log's order, whatever the clock did. That older records still read is only tested.
+9. **You're told if a lock hides a movement.** If `list` or `aboard` stops short of the log's end,
+   it gives that position on standard error, unless the command fails.
+10. **The order of typing doesn't matter.** If each of a pilot's movements has a different given
+    time, the board shows the same for that pilot in whatever order they're typed, now or for any
+    past moment.
+11. **No new movement is in the future.** `add` writes no movement whose time is later than its
+    `recorded`. That `recorded` is the station's clock is only tested, and so is that a retry is
+    confirmed whatever the clock says.
+12. **`--ago` is exact.** The record that `add` writes or confirms has a time exactly the SPAN
+    before its `recorded`, in whole seconds. A retry that finds that record isn't refused as a
+    different movement.
 
 ## What's only tested
 
@@ -147,6 +149,9 @@ cover the exact report for a changed byte, stalled writers, a log that's renamed
 replaced during a write, a log that's changed or copied in under the live view, names that are typed
 in many ways, the forms of a TIME, the periods that `list` prints, and the boards that `aboard` and
 `watch` print, at any width.
+
+That a command won't print into its own log is only tested too, and doesn't hold for the help or for
+a complaint about the command line (see REVIEWS.md).
 
 The scripts in test/ run the drill, a frozen writer, another program's lock, Ctrl-Z, a log that's
 moved and a million movements, in and out of order, on a real disk. The code and the claims share
