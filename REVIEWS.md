@@ -75,3 +75,76 @@ Each of these was tried. They look deliberate, but could hurt a user.
 - `watch` on a terminal and off one, while the log was missing, moved, damaged, restored and cut.
 - A million movements whose names have JSON escapes. Each command took about a second or less. Of
   20 writers started at once there, two ran out of `--wait`, and said so.
+
+## 2027-01-06, a second look, at f481022
+
+Two more small bugs. The code hasn't changed since the review above, so its two are still open.
+
+### Bugs
+
+**3. Zeros after a fragment can hide a lost movement, and no damage is reported.** The first
+`truncate` stands for a killed writer. The other two turn the log's end into zeros, as a disk error
+can, and leave its size as it was.
+
+    harborlog add z.log boarding --id 1 --pilot Ann --ship Skua
+    harborlog add z.log boarding --id 2 --pilot Bo --ship Tern --remark "$(seq -s ' ' 150)"
+    truncate -s 250 z.log
+    harborlog add z.log departure --id 3 --pilot Ann --ship Skua
+    truncate -s 200 z.log; truncate -s 404 z.log
+    harborlog check z.log
+    harborlog aboard z.log
+
+- Right answer: both report damage with its position, and exit with 1 (rule 5). README.md's first
+  limit is about a disk error after a killed writer, and says that "`check` shows the zeros that are
+  left as damage". No writer can leave a zero byte, so the limit on damage that "leaves just what
+  writers could have" doesn't cover it.
+- What it did: `check` said `fragment at byte 153 (251 bytes): its writer never finished` and
+  `0 damaged stretches`. The confirmed departure is gone, `aboard` has Ann on Skua with no warning,
+  and both exited with 0. It was the same with a writer that was really killed and zeros from byte
+  4096 on, and after a further movement was added. In both, the unfinished record had a long remark.
+
+**4. The live view loses pilots off the screen, and stays that way until the log changes.** In a
+terminal of 80 by 24, run `harborlog watch w.log` on a log of 30 boardings by Ann, Bo and Cy. Then
+press Enter four times. Or press Ctrl-Z, and run `clear` and `fg`.
+
+- Right answer: the whole board is on the screen, or is back within a second or so. SPEC.md has the
+  dispatcher keep this view open to see who is aboard, and a quiet harbor may add nothing for hours.
+- What it did: 15 seconds after the Enters, the screen began with Bo's row. Ann's row had scrolled
+  off, with the top lines, where any warning of damage goes. After `fg`, there was no board at all
+  until the next movement was added.
+
+### For the owner to decide
+
+Each of these was tried, and none is in the list above.
+
+- **An id that's used again for the same words is taken for a retry, however old it is.** README.md's
+  own ids, such as `0106-ann-1`, come round every year. With last year's in the log, today's boarding
+  of Skua got `confirmed … (already recorded)` and exit 0, and the board said "No pilot is aboard."
+- **A log that has the same record twice passes `check`.** Append an older copy to the log, as one
+  might to get lost movements back. `list` has them twice, and a pilot who had left is aboard again.
+- **An option that's given twice keeps only its last value.** `--ago 1h --ago 30m` is confirmed as
+  30 minutes, and `--ago 20 --ago 30m` isn't refused. The same goes for `--ship`.
+- **A stalled program with a lease on the log** (`F_SETLEASE`, which file servers can use) held up
+  `add --wait 2s` for 45 seconds with no message, until the kernel broke the lease. A write lease
+  held up `aboard` as long. Both then answered correctly. Rule 7 could be read to forbid this.
+- **A script's `"recorded":1741064400`, in Unix seconds, is read as milliseconds.** The movement is
+  listed in January 1970, is missing from its day's sheet, and passes `check`. And a `"remark":null`
+  makes a record damage. README.md gives the framing, but not the JSON's members.
+- **One very long pilot's name pushes every ship off the live view**, leaving only a `…` on each row.
+- **`add` confirms into any file.** A mistyped name starts a new log without saying so, and a text
+  file has the record appended to it.
+
+### Tried, and found right
+
+- `list --from --to` against a separate model, on up to 300,000 movements with many ties, fractions
+  of a second and times before 1970.
+- Paths with `/./`, `..` after a link, chains of links, odd bytes and 255 characters. The edges of
+  `--wait` and `--dribble`, and empty values for `--at` and `--ago`.
+- Scripts' records with repeated members, lone surrogates, a leap second and 100,000 nested lists.
+- 300 writers started at once, and three adding without a pause to a million movements for 45
+  seconds. All were confirmed. `list` piped into a loop that adds to the same log.
+- The drill with 4 to 200 writers. It was interrupted or killed 60 times, and left no writer behind.
+- The board after one pilot left 400,000 ships and then did 300,000 jobs, and with names of 60,000
+  combining marks. Each took under a second.
+
+No power cut or second user was tried.
