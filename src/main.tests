@@ -159,6 +159,58 @@ test "damage is reported with its position, and what follows is listed" with sce
   })
 }
 
+fn first_boarding() -> List<u8> {
+  frame.encode(
+    `{"recorded":"2025-03-04T05:00:00Z","movement":{"id":"a1","kind":"boarding",`
+      + `"pilot":"Ann","ship":"Skua","place":"","remark":""}}`
+  )
+}
+
+// A writer was killed here, with 600 bytes or so still to write.
+const long_fragment = "\u{1e}00000269 2708ff87 \{\"recorded\":\"2025-03-04T05:10:00Z\""
+
+test "zeros that begin inside a fragment, and cover a departure, are damage" with scenarios {
+  at_station(() => {
+    wiped = List.filled(195, each(u8(0), 0xff))
+    write_file("log", concat([first_boarding(), long_fragment, wiped]))
+    damage = "DAMAGE at byte 147 (248 bytes): not a readable record\n"
+    expect run_command("check log") == CommandResult {
+      exit_code: 1,
+      stdout: "{damage}1 movement, 0 fragments, 1 damaged stretch\n",
+    }
+
+    expect run_command("add log departure --id a2 --pilot Ann --ship Skua --at 2025-03-04T06:00Z")
+      == CommandResult { stdout: "confirmed a2 at byte 395\n" }
+    expect run_command("aboard log") == CommandResult {
+      exit_code: 1,
+      stdout: "No pilot is aboard.\n",
+      stderr: "harborlog: {damage}",
+    }
+  })
+}
+
+test "one zero makes a fragment damage, but an escaped one or half a letter doesn't"
+    with scenarios {
+  at_station(() => {
+    write_file("log", concat([
+      first_boarding(),
+      "{long_fragment},\"movement\":\{\"remark\":\"nul \\u0000 in a long J",
+      "ö".bytes[..1],
+      "{long_fragment},\"movem\0nt\":\{\"id\":\"b1\",\"kind\":\"boarding\",\"pilot",
+      sample("a2", :departure).framed(),
+    ]))
+    expect run_command("check log") == CommandResult {
+      exit_code: 1,
+      stdout: """
+        fragment at byte 147 (99 bytes): its writer never finished
+        DAMAGE at byte 246 (100 bytes): not a readable record
+        2 movements, 1 fragment, 1 damaged stretch
+
+        """,
+    }
+  })
+}
+
 test "a remark stays on its own line, and JSON gives it back exactly" with scenarios {
   at_station(() => {
     record = with_forged_remark("a1")
