@@ -128,6 +128,11 @@ pub fn judge(piece: [u8]) -> Verdict {
   claim (result == :whole) == is_intact(piece)
   claim (result == :cut_short) == is_unfinished(piece)
 
+  // After its start mark, a fragment has no byte that JSON in UTF-8 can't have.
+  claim if result == :cut_short {
+    every at in 1..piece.size { piece[at] is '\t' | '\r' | ' '..=0xbf | 0xc2..=0xf4 }
+  }
+
   for at in 0..min(piece.size, header_size) {
     if not suits_header(at, piece[at]) { return :damaged }
   }

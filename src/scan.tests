@@ -1,6 +1,7 @@
 import io
 import system { FakeDisk }
 import ./frame
+import ./movements { Movement }
 import ./pieces
 import ./samples { sample, with_forged_remark }
 
@@ -40,6 +41,61 @@ test "the log reads as what its writers did, whatever their remarks hold" (write
   }
 
   expect entries_in(log) == expected
+}
+
+test "a record with any text is a fragment wherever it's cut" (movement: Movement) {
+  bytes = Record { recorded: Moment.epoch(), movement }.framed()
+  for size in 1..bytes.size { expect examine(bytes[..size]) is :fragment }
+}
+
+// The beginning of a long record, and then these bytes.
+fn abandoned_after(bytes: [u8]) -> Finding {
+  examine(concat([with_forged_remark("a").framed()[..150], bytes]))
+}
+
+test "a fragment can have just the ASCII bytes that some program's record can" {
+  byte = u8(each(0..128))
+  if byte == frame.end_mark { return }
+
+  // It may be escaped, between two values, or in a member that readers skip.
+  payload = json.encode(sample("a"))
+  places: [Str] = ["\"x\":\"\\?\",", "?", "\"x\":\"?\","]
+  is_readable = places.any(place => {
+    movements.decode(concat(["\{", place.bytes.replace("?", [byte]), payload[1..]])) is not none
+  })
+
+  expect abandoned_after([byte, 'x']) == if is_readable { Finding.fragment } else { :damage }
+}
+
+// The first and the last byte of each range that UTF-8 treats alike.
+const utf8_edges: [u8] = [
+  ' ', 0x7f, 0x80, 0x8f, 0x90, 0x9f, 0xa0, 0xbf, 0xc0, 0xc1, 0xc2, 0xdf,
+  0xe0, 0xe1, 0xec, 0xed, 0xee, 0xef, 0xf0, 0xf1, 0xf3, 0xf4, 0xf5, 0xff,
+]
+
+test "a fragment is UTF-8, except that its last character may be cut short" {
+  var endings: List<List<u8>> = [[]]
+  while endings.pop() is some(ending) {
+    is_text = ending.trim_partial_char().utf8() is not none
+    expect (ending, abandoned_after(ending))
+      == (ending, if is_text { Finding.fragment } else { :damage })
+    if is_text and ending.size < 5 {
+      for byte in utf8_edges { endings.push(ending + [byte]) }
+    }
+  }
+}
+
+test "wherever a log is wiped from, that's reported as damage" {
+  // The fragment's header leaves room for all of the next record.
+  torn = sample("b", ship: "Skua".repeat(200)).framed()[..200]
+  var log = concat([sample("a").framed(), torn, sample("c").framed()])
+  filler = each(u8(0), 0xff, 0xaa)
+  for start in reverse 0..log.size {
+    log[start] = filler
+    expect entries_in(log).last() is some(last)
+      and last.finding is :damage
+      and last.position <= start
+  }
 }
 
 test "a changed byte costs only its own record, and is reported as damage where it is" {
