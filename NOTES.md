@@ -1,10 +1,9 @@
 # Notes
 
 ## Open questions
-- **What should a retry with `--ago` have to match?** The same command names a later instant each
-  time it's run, and still has to be confirmed (rule 2). So its SPAN is counted back from when the
-  movement with that id was recorded, and not from the retry. A pilot who allows for the delay, and
-  retries `20m` as `21m`, gets exit 4, and nothing is added.
+- **Should a fragment also have to be the beginning of some JSON?** Rule 13 is kept byte by byte: a
+  fragment is UTF-8, with only the control characters that a record can hold. Plain text that lands
+  on one still passes for part of it. Parsing would catch some of that, but not inside a remark.
 
 ## Rules that must always hold
 1. A movement that was confirmed is never lost, whoever is killed and even if the power fails.
@@ -23,6 +22,8 @@
     they're typed, now and for any past moment.
 11. No new movement is given a time that's later than the station's clock.
 12. A movement that I give with `--ago` has a time exactly that long before it was recorded.
+13. Bytes that no writer could have left never pass for a fragment, and what a killed writer leaves
+    is never damage.
 
 ## Other rules that a user would notice
 - A command whose output or errors are sent to its own log does nothing, and exits with 2.
@@ -35,6 +36,7 @@
   time in the future. A movement that's refused as in the future creates no log.
 - A TIME has a capital `T` and `Z`, no `24:00` or leap second, and an offset of at most `23:59`. One
   that's given to `add` has to fall in the years 0 to 9999 in UTC.
+- A retry's SPAN counts back from when the movement was recorded, so another SPAN gets exit 4.
 - A SPAN's numbers may be zero or begin with zeros, and its minutes may pass 59, as in `0h05m` and
   `1h90m`.
 - In `aboard --at`, a movement that's left out has no effect at all, even on the order of the rest.

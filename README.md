@@ -72,7 +72,8 @@ gone, any run of white space counts as one space between words, and as nothing a
 - **Framing.** A record is the byte RS (0x1e), the payload's size and CRC-32 as eight lower-case hex
   digits and a space each, the payload as JSON, and LF. JSON escapes RS and LF, so a reader finds
   its footing at the next RS. The beginning of a record is a *fragment*, and anything else is
-  *damage*.
+  *damage*. So a fragment's payload is UTF-8, which may stop inside a character, and it has no byte
+  below 0x20 but tab and CR, which JSON takes for white space.
 - **Writing.** A writer takes an flock on the log, looks for its id, appends, flushes, unlocks and
   confirms. With a million movements, that takes about 0.1 s.
 - **Unfinished or abandoned?** A writer also locks its record's first byte until the flush is over,
@@ -139,6 +140,10 @@ gaps apply to all of them:
 12. **`--ago` is exact.** The record that `add` writes or confirms has a time exactly the SPAN
     before its `recorded`, in whole seconds. A retry that finds that record isn't refused as a
     different movement.
+13. **Damage doesn't pass for a fragment, nor a fragment for damage.** No fragment has a zero, 0xFF
+    or any other byte that JSON in UTF-8 never has. That its bytes are also in an order that UTF-8
+    allows is only tested. Any UTF-8 payload is a fragment wherever it's cut, even inside a letter,
+    if it has no byte below 0x20 but tab and CR. For `add`'s records, that's checked on every write.
 
 ## What's only tested
 
@@ -170,7 +175,8 @@ above.
   let writers read it, or create the log beforehand.
 - Damage that leaves just what writers could have is taken for that. So a log that's cut short ends
   in a fragment, and a record whose last byte has become RS is two fragments. A stray LF completes
-  a fragment that lacked only that.
+  a fragment that lacked only that. A fragment's JSON and checksum aren't examined, so plain text
+  that overwrites one, with no LF and within the size in its header, is taken for part of it.
 - While the disk is refusing writes, a reader could take a live writer's record for a finished or an
   abandoned one. That needs two writers to take their bytes back, and the next to put as many there,
   each time within a few of the reader's system calls. A later reading is right.
