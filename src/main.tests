@@ -4,6 +4,7 @@ import sim
 import tasks
 import time
 import unicode
+import extra/tui
 import server/scenarios {
   CommandResult, read_file_bytes, check_concurrent, main_host, power_loss, read_file, run_command,
   set_disk_fault, start_command, wait, HostProcess, write_file,
@@ -1405,6 +1406,41 @@ test "at any width, each line of the live view is whole if it fits, and else mar
         }
       }
     }
+  })
+}
+
+// A terminal of 80 by 24, which shows the live view and whatever else is sent to it.
+type Display { view: HostProcess, pane: tui.Pane = tui.Pane.new(80, 24, 0), seen: Size = 0 }
+
+// Returns what the view has printed since the last call.
+fn Display.take_output(edit self) -> List<u8> {
+  output = @view.terminal_output()
+  copy output.bytes[replace(edit @seen, output.size)..]
+}
+
+fn Display.send(edit self, bytes: [u8]) { _ = @pane.push(bytes) }
+
+fn Display.text_after(edit self, time: Duration) -> Text {
+  wait(time)
+  @send(@take_output())
+  @pane.frame(0).text()
+}
+
+fn watch_boardings(count: Size) -> Display {
+  pilots: [Str] = ["Ann", "Bo", "Cy"]
+  write_file("log", framed(List.filled_by(count, i => sample("m{i}", pilot: pilots[i % 3]))))
+  Display { view: start_command("watch log", has_terminal: true) }
+}
+
+test "the live view comes back after four presses of Enter, or clear" with scenarios {
+  at_station(() => {
+    var display = watch_boardings(30)
+    whole = display.text_after(1500ms)
+    expect whole.starts_with("Harbor log: 30 movements") and whole.contains("Ann    Skua")
+
+    display.send(each("\r\n\r\n\r\n\r\n", "\u{1b}[H\u{1b}[2J$ fg\r\n"))
+    expect not display.text_after(0s).contains("Ann    Skua")
+    expect display.text_after(2s) == whole
   })
 }
 
