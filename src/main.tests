@@ -1444,6 +1444,70 @@ test "the live view comes back after four presses of Enter, or clear" with scena
   })
 }
 
+table Disturbance | output: Str {
+  enter           | "\r\n"
+  typing          | "ls -l harbor.log"
+  message         | "\r\nBroadcast message:\r\n\tthe launch is late\r\n\r\n"
+  clear           | "\u{1b}[H\u{1b}[2J"
+  reset           | "\u{1b}c"
+  scroll_back     | "\u{1b}[H\u{1b}M"
+  top_right       | "\u{1b}[1;78H###"
+  bottom_right    | "\u{1b}[24;78H###"
+  other_screen    | "\u{1b}[?1049h"
+  hidden_text     | "\u{1b}[8;41m"
+  line_drawing    | "\u{1b}(0"
+  shifted_out     | "\u{1b})0\u{e}"
+  scroll_region   | "\u{1b}[5;9r\u{1b}[?6h"
+  insert_mode     | "\u{1b}[4h"
+  half_a_sequence | "\u{1b}[3"
+}
+
+test "whatever disturbs the screen, and whenever, all of the view is back in two seconds" (
+  disturbances: [Disturbance; 4],
+  is_full: Bool,
+  has_slow_writer: Bool,
+  delay: u8,
+) with scenarios {
+  at_station(() => {
+    var display = watch_boardings(if is_full { 30 } else { 2 })
+    if has_slow_writer { _ = start_slow_writer("late") }
+    _ = display.text_after(3s + Int(delay) * 10ms)
+    whole = display.pane.frame(0).runs()
+    for disturbance in disturbances { display.send(disturbance.output) }
+    _ = display.text_after(2s)
+    expect display.pane.frame(0).runs() == whole
+  })
+}
+
+test "a quiet view never changes on the screen, even between two bytes" with scenarios {
+  at_station(() => {
+    // Some lines reach the last column, and with 30 movements, the last row.
+    records = List.filled_by(each(2, 30), i => sample("m{i}", ship: "Skua".repeat(1 + i % 2 * 30)))
+    write_file("log", framed(records))
+    var display = Display { view: start_command("watch log", has_terminal: true) }
+    whole = display.text_after(1500ms)
+    expect whole.contains("…")
+
+    wait(3s)
+    for byte in display.take_output() {
+      display.send([byte])
+      expect display.pane.frame(0).text() == whole
+    }
+  })
+}
+
+test "once the view has ended, the terminal goes on from its last line, and wraps" with scenarios {
+  at_station(() => {
+    var display = watch_boardings(2)
+    shown = display.text_after(3500ms)
+    display.view.signal(each(:int, :term, :kill))
+    expect display.text_after(2s) == shown and display.pane.frame(0).cursor is not none
+
+    display.send("\r\n{"x".repeat(81)}")
+    expect display.text_after(0s).trim_end() == "{shown.trim_end()}\n{"x".repeat(80)}\nx"
+  })
+}
+
 test "a drill won't touch a log that exists" with scenarios {
   at_station(() => {
     write_file("log", sample("a").framed())
