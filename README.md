@@ -83,6 +83,8 @@ gone, any run of white space counts as one space between words, and as nothing a
   after `--wait` (10 s) and name its process, which is safe to kill.
 - **The board** reads the log once, and never sorts it. For each pilot it keeps the latest boarding
   or berthing, and any departures after that.
+- **The live view** is drawn over itself about once a second on a terminal, without clearing it
+  first. So it's back within two seconds of whatever disturbed the screen, and doesn't flicker.
 - **The drill** runs real writers that write in parts, freezes and kills them, and retries them.
   Every remark in it holds a forged record. A reader follows along, and has to agree with the
   finished log.
@@ -153,7 +155,8 @@ also act between any two of a reader's calls, and readers are frozen at each of 
 cover the exact report for a changed byte, stalled writers, a log that's renamed, removed or
 replaced during a write, a log that's changed or copied in under the live view, names that are typed
 in many ways, the forms of a TIME, the periods that `list` prints, and the boards that `aboard` and
-`watch` print, at any width.
+`watch` print, at any width. An emulated terminal shows that the live view comes back after it's
+disturbed, doesn't flicker, and leaves the terminal working.
 
 That a command won't print into its own log is only tested too, and doesn't hold for the help or for
 a complaint about the command line (see REVIEWS.md).
@@ -198,7 +201,7 @@ above.
   so. `check` and `watch` call it a record that's being written.
 - `watch` takes a checksum of the whole log at each look, which is at least once a second. With a
   million movements, that's about 25 ms. While a backup is being copied in, it shows the part so
-  far.
+  far. It goes on drawing if it's put in the background, so send it to a file to run it there.
 - The board remembers every pilot in the log, and the ships that each has left since their latest
   boarding or berthing, since a movement that's typed later may need them. That's about 3 MB in all
   for a million ordinary movements, but 90 MB if all are departures from different ships, and 180 MB

@@ -1273,9 +1273,12 @@ test "a lock on the whole log hides only its end, and list and aboard say where"
   })
 }
 
-// What the live view drew last.
+// What the live view drew last, on a screen that's too wide to cut anything off. Each drawing
+// begins by turning wrapping off.
 fn screen(view: HostProcess) -> Text {
-  copy (view.terminal_output().split_text("\u{1b}[J").last() else "")
+  var pane = tui.Pane.new(500, 24, 0)
+  _ = pane.push(view.terminal_output().split_text("\u{1b}[?7l").last() else "")
+  copy pane.frame(0).text().trim_end()
 }
 
 fn shows_soon(view: HostProcess, text: Str, time: Duration = 200ms) -> Bool {
@@ -1376,9 +1379,7 @@ test "a narrow terminal shows that a name is cut, and all of it once it's widene
   })
 }
 
-fn screen_lines(view: HostProcess) -> List<Text> {
-  screen(view).trim_suffix("\u{1b}[?7h").lines().map(line => copy line.trim_suffix("\r"))
-}
+fn screen_lines(view: HostProcess) -> List<Text> { screen(view).lines().map(line => copy line) }
 
 type Columns = Int where 1 <= it <= 120
 

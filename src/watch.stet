@@ -16,6 +16,10 @@ const unfinished_interval = 50ms
 // This catches a log that's created or replaced, and a terminal that's resized.
 const idle_interval = 1s
 
+// Nothing says when the screen has been disturbed, so any look this long after a drawing redraws
+// it.
+const redraw_after = 500ms
+
 // An ordinary write is over too soon to be worth mentioning.
 const mention_after = 1s
 
@@ -74,6 +78,7 @@ type Dispatcher {
   unfinished: Unfinished? = none,
   notice: Text? = none,
   shown: List<Text> = [],  // the last screen, or off a terminal the last board
+  drawn_at: MonotonicTime,
 }
 
 data Unfinished { position: Size, first_seen: MonotonicTime }
@@ -81,7 +86,11 @@ data Unfinished { position: Size, first_seen: MonotonicTime }
 // Runs until the program is ended. A log that's missing or unreadable may come back, so that's
 // only shown.
 pub fn run(log: Path) {
-  var dispatcher = Dispatcher { is_terminal: Terminal.is_terminal(:output) }
+  var dispatcher = Dispatcher {
+    is_terminal: Terminal.is_terminal(:output),
+    drawn_at: Clock.monotonic(),
+  }
+
   watcher = if Watch.open() is :ok(opened) { some(opened) } else { none }
   while not tasks.is_canceled() {
     // The watch is renewed before each read, so that it's on the file that has the name now, and
@@ -111,7 +120,12 @@ fn Dispatcher.refresh(edit self, log: Path) {
     }
 
     screen = @view.screen(notice, columns, rows)
-    if screen != @shown { draw(screen) }
+    now = Clock.monotonic()
+    if screen != @shown or now - @drawn_at >= redraw_after {
+      draw(screen, columns, rows)
+      @drawn_at = now
+    }
+
     @shown = screen
   } else {
     if notice != @notice and notice is some(text) { Console.print(text) }
@@ -151,8 +165,23 @@ fn Dispatcher.read(edit self, log: Path) -> Text? {
   none
 }
 
-// Wrapping is off while it draws, in case the terminal makes a line wider than it was measured. No
-// mode is left changed, so there's nothing to restore when the program is killed.
-fn draw(lines: [Text]) {
-  io.write_stdout("\u{1b}[?7l\u{1b}[H\u{1b}[J{lines.join("\r\n")}\u{1b}[?7h")
+// Undoes any colors, line-drawing characters or scrolling region that other output has left on.
+const plain_modes = "\u{1b}[m\u{1b}(B\u{f}\u{1b}[r"
+
+// Each line is written over what's there, and only the rest is erased, so that drawing the same
+// lines again doesn't flicker.
+//
+// Wrapping is off while it draws, in case the terminal makes a line wider than it was measured. It
+// leaves no mode of its own on, so there's nothing to restore when the program is killed.
+fn draw(lines: [Text], columns: Int, rows: Int) {
+  var output = "\u{1b}[?7l{plain_modes}"
+  if lines.size < rows { output.add("\u{1b}[{lines.size + 1};1H\u{1b}[J") }
+  for row, line in lines {
+    output.add("\u{1b}[{row + 1};1H{line}")
+
+    // After a full line, the cursor is still on its last character, which this would erase.
+    if unicode.display_width(line) < columns { output.add("\u{1b}[K") }
+  }
+
+  io.write_stdout("{output}\u{1b}[?7h")
 }
