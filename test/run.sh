@@ -79,6 +79,17 @@ for command in list aboard check watch drill 'add --id c1 --pilot Cy --ship Skua
   done
 done
 
+# Nor does a command line that's wrong, or that asks for help.
+cp log before
+for slip in \
+  'add log departure --id 2 --pilot Ann --ship Skua --ago 20 >> log 2>&1' \
+  'list log --help >> log' \
+  'ad log 2>> log'
+do
+  expect_exit 2 sh -c "exec \"\$PROGRAM\" $slip"
+  cmp log before
+done
+
 # Ctrl-Z doesn't suspend a writer. The kernel drops that signal for an orphaned process group, so
 # Python gives the writer a group of its own, as a shell does.
 python3 - <<'PYTHON'
