@@ -24,9 +24,12 @@
 12. A movement that I give with `--ago` has a time exactly that long before it was recorded.
 13. Bytes that no writer could have left never pass for a fragment, and what a killed writer leaves
     is never damage.
+14. Nothing that a command prints ends up in the log that it names.
 
 ## Other rules that a user would notice
-- A command whose output or errors are sent to its own log does nothing, and exits with 2.
+- A command whose output or errors are sent to its own log does nothing, and exits with 2. It says
+  why on the other stream, unless that's the log too. Help and complaints about the command line are
+  held back only if their own stream is the log.
 - `add` ignores Ctrl-Z, so that nobody suspends it by accident while it has the lock.
 - `add` confirms nothing if the log is renamed, removed or replaced during its write. A writer that
   was still waiting for its turn adds to the file that has the name by then.

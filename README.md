@@ -158,8 +158,8 @@ in many ways, the forms of a TIME, the periods that `list` prints, and the board
 `watch` print, at any width. An emulated terminal shows that the live view comes back after it's
 disturbed, doesn't flicker, and leaves the terminal working.
 
-That a command won't print into its own log is only tested too, and doesn't hold for the help or for
-a complaint about the command line (see REVIEWS.md).
+That a command won't print into its own log is only tested too (rule 14). A script tries it with
+each kind of slip at each word of each command, and with `--help`.
 
 The scripts in test/ run the drill, a frozen writer, another program's lock, Ctrl-Z, a log that's
 moved and a million movements, in and out of order, on a real disk. The code and the claims share
@@ -180,6 +180,11 @@ above.
   in a fragment, and a record whose last byte has become RS is two fragments. A stray LF completes
   a fragment that lacked only that. A fragment's JSON and checksum aren't examined, so plain text
   that overwrites one, with no LF and within the size in its header, is taken for part of it.
+- A command line that's wrong, or asks for help, may not say which file is the log. So any file that
+  it names is taken for the log, and gets no help or complaint. The command's own name doesn't count,
+  and nor do an id, pilot, ship, place or remark, unless an option comes straight after the command.
+  A log whose name is left out or misspelled isn't protected, and nor is one that's reached through
+  another program, as by `| tee -a`. The shell itself empties a log that's named after a single `>`.
 - While the disk is refusing writes, a reader could take a live writer's record for a finished or an
   abandoned one. That needs two writers to take their bytes back, and the next to put as many there,
   each time within a few of the reader's system calls. A later reading is right.

@@ -3,5 +3,8 @@ stet 55 sha384:26ddffcae810c9e652173bd82c143449b901fbec22662ef3d37be99e9c436ea6b
 // All that this program may access. If its code needs more, stet check says what to add.
 limits src/main.stet
   may edit args
-  may read /proc/locks, /dev/stdout, /dev/stderr
+  // It reads only its log and /proc/locks, and asks where its two output streams lead. But `args`
+  // is empty on a wrong command line, when src/own_output has to ask that of the arguments too.
+  may read anything
   may run /proc/self/exe add *
+  nobody may use system.any_path

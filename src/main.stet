@@ -8,6 +8,7 @@ import ./drill
 import ./in_flight { Extent }
 import ./lock_holder
 import ./movements { Kind, Movement, NewId, NewName, Record }
+import ./own_output { Streams }
 import ./reader
 import ./report { Tally }
 import ./scan { Entry }
@@ -236,22 +237,23 @@ fn Command.log(self) -> Path {
   }
 }
 
-// If the system won't say, the command goes ahead, and reports any trouble with the log itself.
-fn leads_to(stream: Path, log: Path) -> Bool {
-  io.is_same_file(stream, log) catch _ { false }
-}
-
 // Whatever is printed into the log is damage, so even the refusal is kept out of it.
-fn refuses_to_print_into(log: Path) -> Bool {
+fn refuse_to_print(into_log: Streams) -> u8 {
   refusal = "harborlog: the output would go into the log, and damage it"
-  match (leads_to("/dev/stdout", log), leads_to("/dev/stderr", log)) {
-    (false, false) => return false
-    (true, false) => io.print_error(refusal)
-    (false, true) => Console.print(refusal)
-    (true, true) => {}
+  if not into_log.errors {
+    io.print_error(refusal)
+  } else if not into_log.output {
+    Console.print(refusal)
   }
 
-  true
+  failed
+}
+
+// Help goes to standard output, and a complaint to standard error.
+fn report_usage(stop: cli.Error) -> u8 {
+  into_log = own_output.leading_to(own_output.possible_logs(stop))
+  would_damage = if stop.reason is :help { into_log.output } else { into_log.errors }
+  if would_damage { refuse_to_print(into_log) } else { cli.report(stop) }
 }
 
 fn run(command: Command) -> u8 {
@@ -263,7 +265,8 @@ fn run(command: Command) -> u8 {
     }
   }
 
-  if refuses_to_print_into(command.log()) { return failed }
+  into_log = own_output.leading_to([command.log()])
+  if into_log.output or into_log.errors { return refuse_to_print(into_log) }
 
   match command {
     :add(log, options) => add(log.path(), options)
@@ -279,6 +282,6 @@ fn run(command: Command) -> u8 {
 }
 
 fn main() -> u8 {
-  command = cli.read<Command>("harborlog") catch e { return cli.report(e) }
+  command = cli.read<Command>("harborlog", prints_help: false) catch e { return report_usage(e) }
   run(command) catch e { io.report(failed, "harborlog: {e}") }
 }
