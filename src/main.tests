@@ -1,6 +1,7 @@
 // These tests run the real main on a simulated machine.
 import file_details
 import sim
+import system
 import tasks
 import time
 import unicode
@@ -106,6 +107,36 @@ test "a name that can be seen is stored as it was typed" with scenarios {
     expect run_command("add log boarding --id a1 --pilot '{name}' --ship '{name}'").exit_code == 0
     expect movements.decode(run_command("list log --json").stdout)?.movement
       == sample("a1", pilot: name, ship: name).movement
+  })
+}
+
+// How a program is given these bytes as an argument, which needn't be UTF-8.
+fn argument(bytes: [u8]) -> Text { system.decode_file_name(bytes) }
+
+fn latin_1_name() -> Text { argument(['J', 0xf6, 'r', 'n']) }
+
+test "a name in Latin-1 is refused, and creates no log" with scenarios {
+  at_station(() => {
+    expect run_command("add log boarding --id j1 --pilot {latin_1_name()} --ship Skua")
+      == refusal("--pilot has to be UTF-8")
+    expect read_file("log") is none
+  })
+}
+
+test "a name that was once taken in Latin-1 reads as it did" with scenarios {
+  at_station(() => {
+    record = sample("j1", pilot: "J\u{10fef6}rn")
+    write_file("log", record.framed())
+    expect run_command("list log --json") == CommandResult { stdout: "{json.encode(record)}\n" }
+    expect rows_in(run_command("aboard log").stdout) == ["J\u{fffd}rn Skua"]
+  })
+}
+
+test "a log's name can have any bytes" with scenarios {
+  at_station(() => {
+    expect run_command("add {latin_1_name()} boarding --id a1 --pilot Ann --ship Skua").exit_code
+      == 0
+    expect rows_in(run_command("aboard {latin_1_name()}").stdout) == ["Ann Skua"]
   })
 }
 
