@@ -1,5 +1,6 @@
 // These tests run the real main on a simulated machine.
 import file_details
+import shlex
 import sim
 import system
 import tasks
@@ -120,6 +121,60 @@ test "a name in Latin-1 is refused, and creates no log" with scenarios {
     expect run_command("add log boarding --id j1 --pilot {latin_1_name()} --ship Skua")
       == refusal("--pilot has to be UTF-8")
     expect read_file("log") is none
+  })
+}
+
+type Field = id | pilot | ship | place | remark
+
+// A lookalike is a real character among those that `argument` uses for bytes that aren't UTF-8.
+type Piece = byte(u8) | char(Char) | lookalike(u8)
+
+fn bytes_of(pieces: [Piece]) -> List<u8> {
+  pieces.flat_map(piece => match piece {
+    :byte(byte) => concat([[byte]])
+    :char(c) => concat(["{c}"])
+    :lookalike(low) => concat(["{Char.of(0x10fe00 + u32(low)) else panic("no character")}"])
+  })
+}
+
+test "whatever bytes are given as a movement's text, it's recorded with just those or refused" (
+  field: Field,
+  pieces: List<Piece>,
+) with scenarios {
+  at_station(() => {
+    // No argument can hold a zero.
+    given = concat(["x", bytes_of(pieces).filter(byte => byte != 0)])
+    options =
+      Field.all.map(each => "--{each.name}={if each == field { argument(given) } else { "x" }}")
+    result = run_command("add log boarding {shlex.join(options.map(option => option[..]))}")
+
+    text = given.utf8() else {
+      expect result == refusal("--{field.name} has to be UTF-8") and read_file_bytes("log") is none
+      return
+    }
+
+    is_one_visible_word = text.chars.all(c => {
+      not c.is_space() and not c.is_unsafe_to_print() and not unicode.is_default_ignorable(c)
+    })
+
+    if field == :id and not is_one_visible_word {
+      expect result.exit_code == 2 and read_file_bytes("log") is none
+      return
+    }
+
+    record = movements.decode(run_command("list log --json").stdout) else panic("{result}")
+    movements.Movement { id, pilot, ship, place, remark, .. } = record.movement
+    expect [id, pilot, ship, place, remark][Int(field)] == text
+  })
+}
+
+test "a private-use character that's proper UTF-8 is stored as it was given" with scenarios {
+  at_station(() => {
+    name = "J\u{10fef6}rn"
+    expect run_command("add log boarding --id a1 --pilot {argument(name)} --ship Skua").exit_code
+      == 0
+    expect movements.decode(run_command("list log --json").stdout)?.movement
+      == sample("a1", pilot: name).movement
   })
 }
 
