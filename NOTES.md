@@ -25,6 +25,7 @@
 13. Bytes that no writer could have left never pass for a fragment, and what a killed writer leaves
     is never damage.
 14. Nothing that a command prints ends up in the log that it names.
+15. A movement is recorded with just the text that I gave, or it's refused.
 
 ## Other rules that a user would notice
 - A command whose output or errors are sent to its own log does nothing, and exits with 2. It says

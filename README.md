@@ -23,6 +23,8 @@ Build it with `stet release -o out/harborlog`, and put `out` on your PATH.
 `add` prints `confirmed` once the movement is on the disk. **If you don't see that, run the same
 command again.** The id is how a retry is known, so give each movement one that the log has never
 had. It has to be one word, with no invisible character, and a pilot or a ship needs a visible one.
+The id, names, place and remark have to be UTF-8, though the log's file name needn't be.
+
 Everyone who adds needs permission to write the file, and a new one follows the umask. In a folder
 such as /tmp, they also have to own it.
 
@@ -146,6 +148,10 @@ gaps apply to all of them:
     or any other byte that JSON in UTF-8 never has. That its bytes are also in an order that UTF-8
     allows is only tested. Any UTF-8 payload is a fragment wherever it's cut, even inside a letter,
     if it has no byte below 0x20 but tab and CR. For `add`'s records, that's checked on every write.
+14. **Nothing that a command prints ends up in its log.** This is only tested.
+15. **A movement has just the text that you gave.** Each option's text is taken byte for byte if
+    it's UTF-8, and otherwise refused, and `add` records just those texts. That each option gets the
+    right argument is only tested.
 
 ## What's only tested
 
@@ -158,8 +164,8 @@ in many ways, the forms of a TIME, the periods that `list` prints, and the board
 `watch` print, at any width. An emulated terminal shows that the live view comes back after it's
 disturbed, doesn't flicker, and leaves the terminal working.
 
-That a command won't print into its own log is only tested too (rule 14). A script tries it with
-each kind of slip at each word of each command, and with `--help`.
+A script sends each command's output into its own log, with each kind of slip at each word, and with
+`--help`.
 
 The scripts in test/ run the drill, a frozen writer, another program's lock, Ctrl-Z, a log that's
 moved and a million movements, in and out of order, on a real disk. The code and the claims share
@@ -198,6 +204,9 @@ above.
 - Names match only as described above. `NordicStar` isn't `Nordic Star`, even with a zero-width space
   in it, `Ase` isn't `Åse`, and a Cyrillic `А` isn't a Latin `A`. A departure under such a name is
   confirmed, and leaves the pilot aboard.
+- An older log may have U+10FE80 to U+10FEFF in place of bytes that weren't UTF-8. They're shown as
+  `�`, and such a name doesn't match the properly typed one. To take that pilot off the board, add
+  a departure with the names from `list --json`.
 - Ids are compared exactly. If an older log has an id with an invisible character, `add` refuses
   that id even as a retry, and takes the id without the character for a new one. So look in `list`
   before you type such a movement again.

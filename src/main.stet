@@ -13,6 +13,7 @@ import ./reader
 import ./report { Tally }
 import ./scan { Entry }
 import ./times { Span, Time, Typed }
+import ./verbatim { Verbatim }
 import ./watch
 import ./writer
 
@@ -30,8 +31,8 @@ data Add {
   id: NewId,   // names this movement. Give the same one when you retry
   pilot: NewName,
   ship: NewName,
-  place: Text = "",  // the berth or the boarding ground
-  remark: Text = "",
+  place: Verbatim?,  // the berth or the boarding ground
+  remark: Verbatim?,
   at: Recordable?,       // when it happened, such as 2025-03-04T03:10+01:00, if not just now
   ago: Span?,            // or how long ago it happened, such as 20m or 1h30m, up to 24h
   wait: Duration = 10s,  // how long to wait for other writers
@@ -98,20 +99,28 @@ fn add(log: Path, options: Add) -> u8 {
       and span == options.ago
       and patience == options.wait
       and given == Movement {
-        id: options.id,
+        id: options.id.text,
         kind: options.kind,
-        pilot: options.pilot,
-        ship: options.ship,
-        place: options.place,
-        remark: options.remark,
+        pilot: options.pilot.text,
+        ship: options.ship.text,
+        place: options.place?.text else "",
+        remark: options.remark?.text else "",
         at: given.at,
       }
       and given.at?.moment().seconds() == options.at?.moment.seconds()
   }
 
-  Add { kind, id, pilot, ship, place, remark, ago, wait, dribble, .. } = options
-  at = if options.at is some(typed) { Time.of(typed.moment) } else { none }
-  movement = Movement { id, kind, pilot, ship, place, remark, at }
+  Add { kind, pilot, ship, place, remark, ago, wait, dribble, .. } = options
+  id = options.id.text
+  movement = Movement {
+    id,
+    kind,
+    pilot: pilot.text,
+    ship: ship.text,
+    place: place?.text else "",
+    remark: remark?.text else "",
+    at: if options.at is some(typed) { Time.of(typed.moment) } else { none },
+  }
 
   // Ctrl-Z is ignored, since it would suspend this writer with the lock in its hands.
   receipt = sockets.receive_signals(

@@ -3,6 +3,7 @@ import json { Json }
 import unicode
 import ./frame
 import ./times { Time }
+import ./verbatim { Verbatim }
 
 pub type Kind = boarding | berthing | departure
 
@@ -12,12 +13,14 @@ pub type Name = Text where not unicode.trim(it).is_empty(), "can't be blank"
 
 // What `add` takes. A record's own types are looser, since a log may have been written with those.
 // A direction mark breaks both of an id's rules, and the first is the one that explains it.
-pub type NewId = Text
-  where not it.char_list().any(c => unicode.is_default_ignorable(c)),
+pub type NewId = Verbatim
+  where not it.text.char_list().any(c => unicode.is_default_ignorable(c)),
     "can't have an invisible character",
-    is_one_word(it), "has to be one word"
+    is_one_word(it.text), "has to be one word"
 
-pub type NewName = Name where it.char_list().any(c => is_visible(c)), "can't be blank"
+pub type NewName = Verbatim
+  where not unicode.trim(it.text).is_empty() and it.text.char_list().any(c => is_visible(c)),
+    "can't be blank"
 
 fn is_visible(c: Char) -> Bool { not c.is_space() and not unicode.is_default_ignorable(c) }
 
