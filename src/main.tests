@@ -580,6 +580,34 @@ test "a wrong SPAN is refused, as is one beside --at, and neither touches the lo
   })
 }
 
+test "an option with a value can't be given twice, even with one value, but a flag can"
+    with scenarios {
+  at_station(() => {
+    (command, option, first, second) = each(
+      ("add log boarding --pilot Ann --ship Skua", "--id", "a1", "a2"),
+      ("add log boarding --id a1 --ship Skua", "--pilot", "Ann", "Bo"),
+      ("add log boarding --id a1 --pilot Ann", "--ship", "Skua", "Tern"),
+      (boarding("a1"), "--place", "B4", "B5"),
+      (boarding("a1"), "--remark", "''", "late"),
+      (boarding("a1"), "--at", "2025-03-04T00:00Z", "2025-03-05T00:00Z"),
+      (boarding("a1"), "--ago", "1h", "30m"),
+      (boarding("a1"), "--wait", "10s", "1s"),
+      (boarding("a1"), "--dribble", "0s", "1ms"),
+      ("list log", "--from", "2025-03-04T00:00Z", "2025-03-05T00:00Z"),
+      ("list log", "--to", "2025-03-04T00:00Z", "2025-03-05T00:00Z"),
+      ("aboard log", "--at", "2025-03-04T00:00Z", "2025-03-05T00:00Z"),
+      ("drill log", "--movements", "1", "2"),
+      ("drill log", "--writers", "1", "2"),
+    )
+    if each(false, true) { write_file("log", sample("old").framed()) }
+    before = read_file("log")
+    expect run_command("{command} {option} {first} {option}{each(" ", "=")}{each(second, first)}")
+      == refusal("{option} was given twice")
+    expect read_file("log") == before
+    expect run_command("list log --json --json") == run_command("list log --json")
+  })
+}
+
 test "only add takes --ago, and its help shows it" with scenarios {
   at_station(() => {
     expect run_command("{each("list", "aboard", "watch", "check", "drill")} log --ago 20m")
