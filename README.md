@@ -23,7 +23,8 @@ Build it with `stet release -o out/harborlog`, and put `out` on your PATH.
 `add` prints `confirmed` once the movement is on the disk. **If you don't see that, run the same
 command again.** The id is how a retry is known, so give each movement one that the log has never
 had. It has to be one word, with no invisible character, and a pilot or a ship needs a visible one.
-The id, names, place and remark have to be UTF-8, though the log's file name needn't be.
+The id, names, place and remark have to be UTF-8, though the log's file name needn't be. No command
+takes an option with a value twice.
 
 Everyone who adds needs permission to write the file, and a new one follows the umask. In a folder
 such as /tmp, they also have to own it.
@@ -151,7 +152,7 @@ gaps apply to all of them:
 14. **Nothing that a command prints ends up in its log.** This is only tested.
 15. **A movement has just the text that you gave.** Each option's text is taken byte for byte if
     it's UTF-8, and otherwise refused, and `add` records just those texts. That each option gets the
-    right argument is only tested.
+    right argument, and is refused if it's given twice, is only tested.
 
 ## What's only tested
 

@@ -148,3 +148,8 @@ Each of these was tried, and none is in the list above.
   combining marks. Each took under a second.
 
 No power cut or second user was tried.
+
+## Since then
+
+Bugs 1 to 4 are fixed, and an option with a value that's given twice is refused. The owner has
+decided that a retry with another SPAN gets exit 4. The other gaps above are as they were.

@@ -291,6 +291,9 @@ fn run(command: Command) -> u8 {
 }
 
 fn main() -> u8 {
-  command = cli.read<Command>("harborlog", prints_help: false) catch e { return report_usage(e) }
+  command = cli.read<Command>("harborlog", reject_repeats: true, prints_help: false) catch e {
+    return report_usage(e)
+  }
+
   run(command) catch e { io.report(failed, "harborlog: {e}") }
 }

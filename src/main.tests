@@ -18,7 +18,9 @@ import ./times { Time }
 
 fn at_station(scene: fn()) { scenarios.run(main, autostart: false, scene) }
 
-fn boarding(id: Str) -> Text { "add log boarding --id {id} --pilot Ann --ship Skua" }
+fn boarding(id: Str, pilot: Str = "Ann", ship: Str = "Skua") -> Text {
+  "add log boarding --id {id} --pilot '{pilot}' --ship '{ship}'"
+}
 
 test "each movement is added as one frame, and confirmed" with scenarios {
   at_station(() => {
@@ -78,9 +80,9 @@ test "an id that's refused says why, and writes nothing, even if the log has it"
 
 test "a name of only white space and invisible characters is blank" with scenarios {
   at_station(() => {
-    option = each("--pilot", "--ship")
     name = each(" ", "\u{200b}", "\u{feff} \u{200b}")
-    expect run_command("{boarding("c1")} {option} '{name}'") == refusal("{option}: can't be blank")
+    expect run_command(boarding("c1", pilot: name)) == refusal("--pilot: can't be blank")
+    expect run_command(boarding("c1", ship: name)) == refusal("--ship: can't be blank")
     expect read_file("log") is none
   })
 }
@@ -416,7 +418,7 @@ test "a retry is known however another program has spelled its id in JSON" with 
     write_file("log", frame.encode(payload))
     expect run_command(boarding(id))
       == CommandResult { stdout: "confirmed {id} at byte 0 (already recorded)\n" }
-    expect run_command("{boarding(id)} --ship Tern").exit_code == 4
+    expect run_command(boarding(id, ship: "Tern")).exit_code == 4
     expect ids_listed() == [id]
   })
 }
@@ -425,8 +427,13 @@ test "an id can't be used for a different movement" with scenarios {
   at_station(() => {
     _ = run_command(boarding("a1"))
     before = read_file("log")
-    change = each("--pilot Bo", "--ship Tern", "--place B4", "--remark late")
-    expect run_command("{boarding("a1")} {change}") == CommandResult {
+    changed = each(
+      boarding("a1", pilot: "Bo"),
+      boarding("a1", ship: "Tern"),
+      "{boarding("a1")} --place B4",
+      "{boarding("a1")} --remark late",
+    )
+    expect run_command(changed) == CommandResult {
       exit_code: 4,
       stderr: "harborlog: not recorded: a different movement at byte 0 has the id a1\n",
     }
@@ -439,7 +446,7 @@ test "a retry has to spell its names exactly, though the board would match them"
   at_station(() => {
     write_file("log", sample("a1", ship: "Nordic Star").framed())
     ship = each("Nordic  Star", "Nordic Star\u{200b}", "Nordıc Star")
-    expect run_command("{boarding("a1")} --ship '{ship}'") == CommandResult {
+    expect run_command(boarding("a1", ship: ship)) == CommandResult {
       exit_code: 4,
       stderr: "harborlog: not recorded: a different movement at byte 0 has the id a1\n",
     }
@@ -516,7 +523,7 @@ test "a retry has to give the same instant, however it's written and whatever th
     }
 
     // This was recorded at that very time, but with no --at.
-    expect run_command("{boarding("a3")} --ship Tern --at 2025-03-04T05:00Z").exit_code == 4
+    expect run_command("{boarding("a3", ship: "Tern")} --at 2025-03-04T05:00Z").exit_code == 4
     expect read_file_bytes("log") == log
   })
 }
@@ -627,9 +634,14 @@ test "a retry has to give the same SPAN, however it's written and whatever the c
       "{boarding("a1")} {each("--ago 90m", "--ago 1h30m", "--at 2025-03-04T03:30Z")}"
     ) == CommandResult { stdout: "confirmed a1 at byte 0 (already recorded)\n" }
 
-    others: [Str] = ["", "--ago 89m", "--ago 91m", "--ago 90m --ship Tern"]
-    for other in others {
-      expect run_command("{boarding("a1")} {other}") == CommandResult {
+    others: [(Str, Str)] = [
+      ("Skua", ""),
+      ("Skua", "--ago 89m"),
+      ("Skua", "--ago 91m"),
+      ("Tern", "--ago 90m"),
+    ]
+    for (ship, span) in others {
+      expect run_command("{boarding("a1", ship: ship)} {span}") == CommandResult {
         exit_code: 4,
         stderr: "harborlog: not recorded: a different movement at byte 0 has the id a1\n",
       }
@@ -665,7 +677,7 @@ test "an id in a fragment, a remark or a name isn't taken for a record of it" wi
 
 test "two writers at once act as if one ran after the other" with scenarios {
   at_station(() => {
-    second = each(boarding("a1"), boarding("a2"), "{boarding("a1")} --ship Tern")
+    second = each(boarding("a1"), boarding("a2"), boarding("a1", ship: "Tern"))
     check_concurrent(boarding("a1"), second, reads: ["list log"], busy: ["busy"])
   })
 }
