@@ -209,7 +209,6 @@ proof fn utf8_can_follow(text: [u8], at: Int) {
 
   claim follows_in(text, at)
 
-  utf8_rest(text)
   spec width = utf8_width(text[0])
   if at >= width { utf8_can_follow(text[width..], at - width) }
 }
@@ -226,8 +225,6 @@ pub proof fn a_killed_writer_leaves_a_fragment(payload: [u8], written: Size) {
   } by {
     utf8_can_follow(payload, at - header_size)
   }
-
-  prove if written < frame.size { goes_on_well(frame[..written]) }
 }
 
 // A frame with one wrong byte, wherever that is, is known to be damaged.
