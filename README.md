@@ -145,14 +145,14 @@ gaps apply to all of them:
 12. **`--ago` is exact.** The record that `add` writes or confirms has a time exactly the SPAN
     before its `recorded`, in whole seconds. A retry that finds that record isn't refused as a
     different movement.
-13. **Damage doesn't pass for a fragment, nor a fragment for damage.** No fragment has a zero, 0xFF
-    or any other byte that JSON in UTF-8 never has. That its bytes are also in an order that UTF-8
-    allows is only tested. Any UTF-8 payload is a fragment wherever it's cut, even inside a letter,
-    if it has no byte below 0x20 but tab and CR. For `add`'s records, that's checked on every write.
+13. **Bytes that no record can hold don't pass for a fragment.** No fragment has a zero, 0xFF or any
+    other byte that JSON in UTF-8 never has. That its bytes are also in an order that UTF-8 allows
+    is only tested. Any UTF-8 payload is a fragment wherever it's cut, even inside a letter, if it
+    has no byte below 0x20 but tab and CR. For `add`'s records, that's checked on every write.
 14. **Nothing that a command prints ends up in its log.** This is only tested.
-15. **A movement has just the text that you gave.** Each option's text is taken byte for byte if
-    it's UTF-8, and otherwise refused, and `add` records just those texts. That each option gets the
-    right argument, and is refused if it's given twice, is only tested.
+15. **A movement has just the text that you gave.** An id, a name, a place or a remark is taken byte
+    for byte if it's UTF-8, and otherwise refused, and `add` records just those texts. That each
+    option gets the right argument, and is refused if it's given twice, is only tested.
 
 ## What's only tested
 
@@ -188,10 +188,10 @@ above.
   a fragment that lacked only that. A fragment's JSON and checksum aren't examined, so plain text
   that overwrites one, with no LF and within the size in its header, is taken for part of it.
 - A command line that's wrong, or asks for help, may not say which file is the log. So any file that
-  it names is taken for the log, and gets no help or complaint. The command's own name doesn't count,
-  and nor do an id, pilot, ship, place or remark, unless an option comes straight after the command.
-  A log whose name is left out or misspelled isn't protected, and nor is one that's reached through
-  another program, as by `| tee -a`. The shell itself empties a log that's named after a single `>`.
+  it names is taken for the log, and gets no help or complaint. The command's name doesn't count.
+  Nor does an id, pilot, ship, place or remark, unless an option comes straight after the command.
+- A command can still print into a log whose name is left out or misspelled, or through another
+  program, as by `| tee -a`. And the shell itself empties a log that's named after a single `>`.
 - While the disk is refusing writes, a reader could take a live writer's record for a finished or an
   abandoned one. That needs two writers to take their bytes back, and the next to put as many there,
   each time within a few of the reader's system calls. A later reading is right.
