@@ -94,8 +94,7 @@ gone, any run of white space counts as one space between words, and as nothing a
 
 ## What's proved
 
-Each rule below has its number in NOTES.md, and is followed by the part of it that's proved. These
-gaps apply to all of them:
+Each rule below is followed by the part of it that's proved. These gaps apply to all of them:
 
 - The proofs trust the kernel's locks and flushes, and Stet's libraries for files, JSON and Unicode.
   They suppose that calls return, and that the part of the log being read doesn't change meanwhile.
