@@ -13,14 +13,14 @@ import server/scenarios {
 }
 import ./frame
 import ./movements { Kind }
-import ./samples { framed, on_the_day, sample, timed, typed_up_ashore, with_forged_remark }
-import ./times { Time }
-
-fn at_station(scene: fn()) { scenarios.run(main, autostart: false, scene) }
-
-fn boarding(id: Str, pilot: Str = "Ann", ship: Str = "Skua") -> Text {
-  "add log boarding --id {id} --pilot '{pilot}' --ship '{ship}'"
+import ./samples {
+  bo_boards_gull, framed, on_the_day, sample, timed, typed_up_ashore, with_forged_remark,
 }
+import ./scenes/station {
+  at_station, boarding, ids_listed, log_size, not_a_time, refusal, rows_at, rows_in, set_clock,
+  start_slow_writer,
+}
+import ./times { Time }
 
 test "each movement is added as one frame, and confirmed" with scenarios {
   at_station(() => {
@@ -43,10 +43,6 @@ test "a movement needs an id, a kind and names" with scenarios {
     )
     expect result.exit_code == 2 and read_file("log") is none
   })
-}
-
-fn refusal(reason: Str) -> CommandResult {
-  CommandResult { exit_code: 2, stderr: "harborlog: {reason} (see --help)\n" }
 }
 
 test "a pasted id with an invisible character is refused, so a typed retry appears once"
@@ -203,10 +199,6 @@ test "nothing is confirmed if the disk refuses it" with scenarios {
     result = run_command(boarding("a1"))
     expect result.exit_code == 3 and result.stdout == ""
   })
-}
-
-fn ids_listed() -> List<Text> {
-  run_command("list log").stdout.lines().map(line => copy (line.split('\t').get(1) else ""))
 }
 
 test "a writer carries on after a fragment, and leaves it where it is" with scenarios {
@@ -453,12 +445,6 @@ test "a retry has to spell its names exactly, though the board would match them"
   })
 }
 
-// Moves the station's clock to a time on 2025-03-04. It only moves by whole milliseconds.
-fn set_clock(clock: Str) {
-  now = main_host().run_function(() => Clock.now())
-  scenarios.move_clock(on_the_day(clock) - now.round_down(1ms))
-}
-
 test "a given time is kept in the movement in UTC, beside when it was recorded" with scenarios {
   at_station(() => {
     set_clock("05:40")
@@ -471,9 +457,6 @@ test "a given time is kept in the movement in UTC, beside when it was recorded" 
       .ends_with("2025-03-04T03:00:00Z\tb1\tboarding\tBo\tGull\t\t\t2025-03-04T05:40:00Z\n")
   })
 }
-
-const not_a_time =
-  "has to be a real date and time with Z or an offset, as in 2025-03-04T03:10+01:00"
 
 test "add refuses what isn't a time, or is one that no record can hold" with scenarios {
   at_station(() => {
@@ -839,8 +822,6 @@ test "a record whose flush failed is taken back" with scenarios {
 
 const block_size = 4096
 
-fn log_size() -> Size { (read_file_bytes("log") else []).size }
-
 fn has_unsaved_bytes() -> Bool { main_host().edit_disk(disk => disk.has_lost_writes()) }
 
 fn fail_changes(take gaps: List<Int>) { main_host().edit_disk(disk => disk.failing_changes = gaps) }
@@ -956,13 +937,6 @@ test "a copy that's made after a disk error has all that was confirmed" with sce
     power_loss()
     expect ids_listed() == ["old", "a1", "a2"]
   })
-}
-
-// Starts a writer that stops for an hour partway through its record.
-fn start_slow_writer(id: Str) -> HostProcess {
-  process = start_command("{boarding(id)} --dribble 1h")
-  wait(1s)
-  process
 }
 
 test "a record is being written for as long as its writer lives, and no longer" with scenarios {
@@ -1217,10 +1191,6 @@ test "a missing space or accent makes another name, and names are shown as typed
   )
 }
 
-fn bo_boards_gull() -> movements.Record {
-  timed(sample("b1", :boarding, "Bo", "Gull"), "05:40", at: "03:00")
-}
-
 test "an earlier job that's typed up later moves nobody, and a departure can be typed first"
     with scenarios {
   at_station(() => expect_board(typed_up_ashore() + [bo_boards_gull()], [
@@ -1273,10 +1243,6 @@ test "aboard looks back to any time, which counts as part of the past" with scen
   })
 }
 
-fn rows_at(clock: Str) -> List<Text> {
-  rows_in(run_command("aboard log --at 2025-03-04T{clock}Z").stdout)
-}
-
 test "looking back goes by a movement's own second, and a later one has no effect" with scenarios {
   at_station(() => {
     write_file("log", framed(with_odd_times()[..4]))
@@ -1321,14 +1287,6 @@ type Ship = skua | tern
 type Fate = whole | torn | damaged
 data Written { kind: Kind, pilot: Pilot, ship: Ship, fate: Fate }
 type Shift = List<Written> where it.size <= 12
-
-// The pilot and the ship in each row of the last board that was printed.
-fn rows_in(output: Str) -> List<Text> {
-  lines = output.lines()
-  top = lines.find_last_where(line => line.starts_with("PILOT") or line == "No pilot is aboard.")
-  rows = lines[(top else panic("no board")) + 1..]
-  rows[..rows.find("") else rows.size].map(row => row.words().list()[..2].join(" "))
-}
 
 test "aboard and the live view print the pilots who are aboard, and no others" (shift: Shift)
     with scenarios {

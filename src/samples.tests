@@ -43,3 +43,8 @@ pub fn typed_up_ashore() -> List<Record> {
   records[4].movement.place = "B4"
   records
 }
+
+// The boarding that `typed_up_ashore` lacks.
+pub fn bo_boards_gull() -> movements.Record {
+  timed(sample("b1", :boarding, "Bo", "Gull"), "05:40", at: "03:00")
+}
