@@ -6,7 +6,6 @@ import system
 import tasks
 import time
 import unicode
-import extra/tui
 import server/scenarios {
   CommandResult, read_file_bytes, check_concurrent, main_host, power_loss, read_file, run_command,
   set_disk_fault, start_command, wait, HostProcess, write_file,
@@ -14,11 +13,12 @@ import server/scenarios {
 import ./frame
 import ./movements { Kind }
 import ./samples {
-  bo_boards_gull, framed, on_the_day, sample, timed, typed_up_ashore, with_forged_remark,
+  Fate, bo_boards_gull, framed, on_the_day, sample, timed, typed_up_ashore, with_forged_remark,
 }
+import ./scenes/emulator { Emulator }
 import ./scenes/station {
-  at_station, boarding, ids_listed, log_size, not_a_time, refusal, rows_at, rows_in, set_clock,
-  start_slow_writer,
+  at_station, boarding, id_is_taken, ids_listed, log_size, log_text, not_a_time, refusal, rows_at,
+  rows_in, set_clock, start_slow_writer,
 }
 import ./times { Time }
 
@@ -26,7 +26,7 @@ test "each movement is added as one frame, and confirmed" with scenarios {
   at_station(() => {
     expect run_command(boarding("a1")) == CommandResult { stdout: "confirmed a1 at byte 0\n" }
     expect run_command(boarding("a2")) == CommandResult { stdout: "confirmed a2 at byte 154\n" }
-    log = read_file("log") else ""
+    log = log_text()
     expect log.size == 308 and log.lines().all(line => line.starts_with("\u{1e}00000086 "))
   })
 }
@@ -57,10 +57,7 @@ test "a pasted id with an invisible character is refused, so a typed retry appea
 
 // `add` once took such ids and names.
 fn write_log_with_invisibles() {
-  write_file("log", concat([
-    sample("a1\u{200b}").framed(),
-    sample("b1", pilot: "\u{200b}", ship: "Tern").framed(),
-  ]))
+  write_file("log", framed([sample("a1\u{200b}"), sample("b1", pilot: "\u{200b}", ship: "Tern")]))
 }
 
 test "an id that's refused says why, and writes nothing, even if the log has it" with scenarios {
@@ -219,7 +216,7 @@ test "a writer carries on after a fragment, and leaves it where it is" with scen
 
 test "damage is reported with its position, and what follows is listed" with scenarios {
   at_station(() => {
-    var log = concat([sample("a").framed(), sample("b").framed(), sample("c").framed()])
+    var log = framed([sample("a"), sample("b"), sample("c")])
     log[200] ^= 1
     write_file("log", log)
     damage = "DAMAGE at byte 150 (150 bytes): not a readable record\n"
@@ -395,7 +392,7 @@ test "a retry is confirmed, and adds nothing" with scenarios {
   at_station(() => {
     // JSON has to escape the second id.
     id = each("a1", `a"é`)
-    write_file("log", concat([sample("a10").framed(), sample(id).framed(), sample("b").framed()]))
+    write_file("log", framed([sample("a10"), sample(id), sample("b")]))
     before = read_file("log")
     expect run_command(boarding("'{id}'"))
       == CommandResult { stdout: "confirmed {id} at byte 152 (already recorded)\n" }
@@ -425,10 +422,7 @@ test "an id can't be used for a different movement" with scenarios {
       "{boarding("a1")} --place B4",
       "{boarding("a1")} --remark late",
     )
-    expect run_command(changed) == CommandResult {
-      exit_code: 4,
-      stderr: "harborlog: not recorded: a different movement at byte 0 has the id a1\n",
-    }
+    expect run_command(changed) == id_is_taken("a1", 0)
 
     expect read_file("log") == before
   })
@@ -438,10 +432,7 @@ test "a retry has to spell its names exactly, though the board would match them"
   at_station(() => {
     write_file("log", sample("a1", ship: "Nordic Star").framed())
     ship = each("Nordic  Star", "Nordic Star\u{200b}", "Nordıc Star")
-    expect run_command(boarding("a1", ship: ship)) == CommandResult {
-      exit_code: 4,
-      stderr: "harborlog: not recorded: a different movement at byte 0 has the id a1\n",
-    }
+    expect run_command(boarding("a1", ship: ship)) == id_is_taken("a1", 0)
   })
 }
 
@@ -452,7 +443,7 @@ test "a given time is kept in the movement in UTC, beside when it was recorded" 
     expect run_command(
       "add log boarding --id b1 --pilot Bo --ship Gull --at 2025-03-03T23:30-03:30"
     ).exit_code == 0
-    expect (read_file("log") else "").ends_with(`"remark":"","at":"2025-03-04T03:00:00Z"}}` + "\n")
+    expect log_text().ends_with(`"remark":"","at":"2025-03-04T03:00:00Z"}}` + "\n")
     expect run_command("list log").stdout
       .ends_with("2025-03-04T03:00:00Z\tb1\tboarding\tBo\tGull\t\t\t2025-03-04T05:40:00Z\n")
   })
@@ -499,10 +490,7 @@ test "a retry has to give the same instant, however it's written and whatever th
 
     others: [Str] = ["", "--at 2025-03-04T02:10:01Z", "--at 2025-03-04T02:10+01:00"]
     for other in others {
-      expect run_command("{boarding("a1")} {other}") == CommandResult {
-        exit_code: 4,
-        stderr: "harborlog: not recorded: a different movement at byte {position} has the id a1\n",
-      }
+      expect run_command("{boarding("a1")} {other}") == id_is_taken("a1", position)
     }
 
     // This was recorded at that very time, but with no --at.
@@ -539,7 +527,7 @@ test "a movement's time is exactly its SPAN before it's recorded, even across mi
       == "{at}\ta1\tboarding\tAnn\tSkua\t\t\t2025-03-04T00:10:07Z\n"
 
     ending = `"remark":"","at":` + json.quote(at) + "}}\n"
-    expect (read_file("log") else "").ends_with(ending)
+    expect log_text().ends_with(ending)
     expect run_command("list log --json").stdout.ends_with(ending)
   })
 }
@@ -624,10 +612,7 @@ test "a retry has to give the same SPAN, however it's written and whatever the c
       ("Tern", "--ago 90m"),
     ]
     for (ship, span) in others {
-      expect run_command("{boarding("a1", ship: ship)} {span}") == CommandResult {
-        exit_code: 4,
-        stderr: "harborlog: not recorded: a different movement at byte 0 has the id a1\n",
-      }
+      expect run_command("{boarding("a1", ship: ship)} {span}") == id_is_taken("a1", 0)
     }
 
     expect read_file("log") == before
@@ -649,8 +634,7 @@ test "an id in a fragment, a remark or a name isn't taken for a record of it" wi
   at_station(() => {
     torn = sample("forged").framed()
     write_file("log", concat([
-      with_forged_remark("a").framed(),
-      sample("b", ship: "forged").framed(),
+      framed([with_forged_remark("a"), sample("b", ship: "forged")]),
       torn[..torn.size - 1],
     ]))
     expect run_command(boarding("forged")).exit_code == 0
@@ -797,9 +781,9 @@ test "what's confirmed outlasts a power cut, however the log is reached and was 
 test "after one failed write or flush, the retry outlasts a power cut" with scenarios {
   at_station(() => {
     changes_that_work = each(0..8)
-    main_host().edit_disk(disk => disk.failing_changes = [changes_that_work])
+    fail_changes([changes_that_work])
     first = run_command(boarding("a1"))
-    main_host().edit_disk(disk => disk.failing_changes = [])
+    fail_changes([])
     if changes_that_work == 7 { expect first.exit_code == 0 }  // So no change was left out.
 
     if first.exit_code != 0 { expect run_command(boarding("a1")).exit_code == 0 }
@@ -810,7 +794,7 @@ test "after one failed write or flush, the retry outlasts a power cut" with scen
 
 test "a record whose flush failed is taken back" with scenarios {
   at_station(() => {
-    main_host().edit_disk(disk => disk.failing_syncs = 1)
+    fail_next_flush()
     expect run_command(boarding("a1")).exit_code == 3
     expect read_file("log") == ""
   })
@@ -824,7 +808,10 @@ const block_size = 4096
 
 fn has_unsaved_bytes() -> Bool { main_host().edit_disk(disk => disk.has_lost_writes()) }
 
+// Each gap is how many changes to the disk work before the next one fails.
 fn fail_changes(take gaps: List<Int>) { main_host().edit_disk(disk => disk.failing_changes = gaps) }
+
+fn fail_next_flush() { main_host().edit_disk(disk => disk.failing_syncs = 1) }
 
 data Confirmation { id: Text, remark_size: Size, position: Int }
 
@@ -889,14 +876,11 @@ test "a failed flush can lose what a killed writer left, but nothing far from it
 
     // It's killed in the pause between its last write and its flush.
     killed = start_command("{boarding("a1")} --dribble 1s")
-    expect scenarios.becomes_true(
-      1m,
-      () => (read_file("log") else "").ends_with("\}\n") and log_size() > start,
-    )
+    expect scenarios.becomes_true(1m, () => log_text().ends_with("\}\n") and log_size() > start)
     killed.signal(:kill)
     end = log_size()
 
-    main_host().edit_disk(disk => disk.failing_syncs = 1)
+    fail_next_flush()
     expect run_command(boarding(each("a1", "a2"))).exit_code == 3
     expect count_lost([old_one, confirm("a1"), confirm("a2")], start, end) > 0
   })
@@ -989,7 +973,7 @@ test "a record isn't listed until its flush is over" with scenarios {
   at_station(() => {
     set_disk_fault(:slow(5s))
     process = start_command(boarding("a1"))
-    expect scenarios.becomes_true(1m, () => (read_file("log") else "").ends_with("\n"))
+    expect scenarios.becomes_true(1m, () => log_text().ends_with("\n"))
     expect ids_listed().is_empty()
     expect process.wait_for_exit(5m) == 0
     expect ids_listed() == ["a1"]
@@ -1037,7 +1021,7 @@ test "nothing is confirmed if the log is renamed, removed or replaced during the
     pauses = if stage == :flushing { "" } else { "--dribble 5s" }
     process = start_command("{boarding("a1")} {pauses}")
     expect scenarios.becomes_true(5m, () => {
-      if stage == :partway { log_size() > 0 } else { (read_file("log") else "").ends_with("\n") }
+      if stage == :partway { log_size() > 0 } else { log_text().ends_with("\n") }
     })
 
     set_disk_fault(:ok)
@@ -1087,11 +1071,9 @@ test "aboard shows who is on which ship, even past damage" with scenarios {
     expect run_command("aboard log") == CommandResult { stdout: "No pilot is aboard.\n" }
 
     write_file("log", concat([
-      sample("1", :boarding, "Cy", "Tern").framed(),
-      sample("2", :boarding, "Bo", "Skua").framed(),
+      framed([sample("1", :boarding, "Cy", "Tern"), sample("2", :boarding, "Bo", "Skua")]),
       "junk",
-      sample("3", :berthing, "Ann", "Nordic Star").framed(),
-      sample("4", :departure, "Cy", "Tern").framed(),
+      framed([sample("3", :berthing, "Ann", "Nordic Star"), sample("4", :departure, "Cy", "Tern")]),
     ]))
     expect run_command("aboard log") == CommandResult {
       exit_code: 1,
@@ -1284,7 +1266,6 @@ test "a movement with --ago keeps its own time after a clock that ran ahead" wit
 
 type Pilot = ann | bo | cy
 type Ship = skua | tern
-type Fate = whole | torn | damaged
 data Written { kind: Kind, pilot: Pilot, ship: Ship, fate: Fate }
 type Shift = List<Written> where it.size <= 12
 
@@ -1295,15 +1276,13 @@ test "aboard and the live view print the pilots who are aboard, and no others" (
     write_file("log", log)
     view = start_command("watch log")
     for number, Written { kind, pilot, ship, fate } in shift {
-      var bytes = sample("m{number}", kind, pilot.name, ship.name).framed()
       match fate {
-        :torn => bytes.truncate(bytes.size - 1)
-        :damaged => bytes[30] ^= 1
+        :torn | :damaged => {}
         :whole if kind != :departure => ships[Int(pilot)] = ship
         :whole => if ships[Int(pilot)] == ship { ships[Int(pilot)] = none }
       }
 
-      log.append(bytes)
+      log.append(fate.bytes_of(sample("m{number}", kind, pilot.name, ship.name)))
       write_file("log", log)
       wait(2s)
 
@@ -1322,12 +1301,7 @@ test "a lock on the whole log hides only its end, and list and aboard say where"
     var log = List<u8>(), last_start: Size = 0
     for number, fate in fates {
       last_start = log.size
-      log.append(sample("m{number}", pilot: "P{number}").framed())
-      match fate {
-        :whole => {}
-        :torn => log.truncate(log.size - 1)
-        :damaged => log[last_start + 30] ^= 1
-      }
+      log.append(fate.bytes_of(sample("m{number}", pilot: "P{number}")))
     }
 
     commands: [Str] = [
@@ -1357,44 +1331,32 @@ test "a lock on the whole log hides only its end, and list and aboard say where"
   })
 }
 
-// What the live view drew last, on a screen that's too wide to cut anything off. Each drawing
-// begins by turning wrapping off.
-fn screen(view: HostProcess) -> Text {
-  var pane = tui.Pane.new(500, 24, 0)
-  _ = pane.push(view.terminal_output().split_text("\u{1b}[?7l").last() else "")
-  copy pane.frame(0).text().trim_end()
-}
-
-fn shows_soon(view: HostProcess, text: Str, time: Duration = 200ms) -> Bool {
-  scenarios.becomes_true(time, () => screen(view).contains(text))
-}
-
 test "the live view follows a stall, a kill, a retry and a restore" with scenarios {
   at_station(() => {
-    view = start_command("watch log", has_terminal: true)
-    expect shows_soon(view, "CAN'T READ \"log\": no such file or folder")
+    var terminal = Emulator.watching_the_log()
+    expect terminal.shows_soon("CAN'T READ \"log\": no such file or folder")
 
     _ = run_command("add log boarding --id b1 --pilot Bo --ship Tern")
-    expect shows_soon(view, "Bo     Tern", 2s)
-    backup = read_file("log") else ""
+    expect terminal.shows_soon("Bo     Tern", 2s)
+    backup = log_text()
 
     slow = start_slow_writer("a1")
-    expect shows_soon(view, "a record is being written at byte {backup.size}", 2s)
-    expect screen(view).contains("1 movement, 0 fragments")
+    expect terminal.shows_soon("a record is being written at byte {backup.size}", 2s)
+    expect terminal.text().contains("1 movement, 0 fragments")
 
     slow.signal(:kill)
-    expect shows_soon(view, "fragment at byte {backup.size}")
-    expect not screen(view).contains("being written") and not screen(view).contains("Ann")
+    expect terminal.shows_soon("fragment at byte {backup.size}")
+    expect not terminal.text().contains("being written") and not terminal.text().contains("Ann")
 
     _ = run_command(boarding("a1"))
-    expect shows_soon(view, "Ann    Skua")
+    expect terminal.shows_soon("Ann    Skua")
     _ = run_command("add log departure --id b2 --pilot Bo --ship Tern")
-    expect shows_soon(view, "3 movements, 1 fragment")
-    expect not screen(view).contains("Bo     Tern")
+    expect terminal.shows_soon("3 movements, 1 fragment")
+    expect not terminal.text().contains("Bo     Tern")
 
     write_file("log", backup)
-    expect shows_soon(view, "1 movement, 0 fragments", 2s)
-    expect screen(view).contains("Bo     Tern") and not screen(view).contains("Ann")
+    expect terminal.shows_soon("1 movement, 0 fragments", 2s)
+    expect terminal.text().contains("Bo     Tern") and not terminal.text().contains("Ann")
   })
 }
 
@@ -1425,45 +1387,48 @@ test "off a terminal, the live view prints each entry once, and the board when i
 test "the live view loses nothing from a backup that's copied back in parts" with scenarios {
   at_station(() => {
     write_file("log", "")
-    view = start_command("watch log", has_terminal: true)
-    backup = concat([sample("a").framed(), sample("b", pilot: "Bo", ship: "Tern").framed()])
+    var terminal = Emulator.watching_the_log()
+    backup = framed([sample("a"), sample("b", pilot: "Bo", ship: "Tern")])
     write_file("log", backup[..200])
     wait(2s)
     write_file("log", backup)
     wait(2s)
-    expect screen(view).contains("2 movements, 0 fragments, 0 damaged stretches")
-    expect screen(view).contains("Bo     Tern")
+    expect terminal.text().contains("2 movements, 0 fragments, 0 damaged stretches")
+    expect terminal.text().contains("Bo     Tern")
   })
 }
 
 test "the live view notices a restore that only mends an early record" with scenarios {
   at_station(() => {
-    var backup = sample("b", pilot: "Bo", ship: "Tern").framed()
-    for number in 0..100 { backup.append(sample("a{number}").framed()) }
+    later = List.filled_by(100, number => sample("a{number}"))
+    backup = framed([sample("b", pilot: "Bo", ship: "Tern")] + later)
     var damaged = copy backup
     damaged[30] ^= 1
     write_file("log", damaged)
-    view = start_command("watch log", has_terminal: true)
-    expect shows_soon(view, "DAMAGE at byte 0", 2s)
+    var terminal = Emulator.watching_the_log()
+    expect terminal.shows_soon("DAMAGE at byte 0", 2s)
 
     main_host().run_function(() => io.open_to_write("log").write_at(0, backup))
-    expect shows_soon(view, "101 movements, 0 fragments, 0 damaged stretches", 2s)
-    expect screen(view).contains("Bo     Tern")
+    expect terminal.shows_soon("101 movements, 0 fragments, 0 damaged stretches", 2s)
+    expect terminal.text().contains("Bo     Tern")
   })
 }
 
 test "a narrow terminal shows that a name is cut, and all of it once it's widened" with scenarios {
   at_station(() => {
     write_file("log", sample("a", ship: "Nordic Star").framed())
-    view = start_command("watch log", has_terminal: true)
-    view.resize(12, 24)
-    expect shows_soon(view, "Ann    Nord…", 2s)
-    view.resize(80, 24)
-    expect shows_soon(view, "Ann    Nordic Star", 2s)
+    var terminal = Emulator.watching_the_log()
+    terminal.resize(12)
+    expect terminal.shows_soon("Ann    Nord…", 2s)
+    terminal.resize(80)
+    expect terminal.shows_soon("Ann    Nordic Star", 2s)
   })
 }
 
-fn screen_lines(view: HostProcess) -> List<Text> { screen(view).lines().map(line => copy line) }
+fn lines_at(edit terminal: Emulator, columns: Int) -> List<Text> {
+  terminal.resize(columns)
+  terminal.text_after(2s).trim_end().lines().map(line => copy line)
+}
 
 type Columns = Int where 1 <= it <= 120
 
@@ -1472,15 +1437,11 @@ test "at any width, each line of the live view is whole if it fits, and else mar
 ) with scenarios {
   at_station(() => {
     write_file("log", concat([sample("a", pilot: "Åsa", ship: "海王丸").framed(), "junk"]))
-    view = start_command("watch log", has_terminal: true)
-    view.resize(500, 24)
-    wait(2s)
-    whole = screen_lines(view)
+    var terminal = Emulator.watching_the_log()
+    whole = lines_at(edit terminal, emulator.widest)
 
     for columns in widths {
-      view.resize(columns, 24)
-      wait(2s)
-      lines = screen_lines(view)
+      lines = lines_at(edit terminal, columns)
       expect lines.size == whole.size
       for i, line in lines {
         expect unicode.display_width(line) <= columns
@@ -1494,38 +1455,21 @@ test "at any width, each line of the live view is whole if it fits, and else mar
   })
 }
 
-// A terminal of 80 by 24, which shows the live view and whatever else is sent to it.
-type Display { view: HostProcess, pane: tui.Pane = tui.Pane.new(80, 24, 0), seen: Size = 0 }
-
-// Returns what the view has printed since the last call.
-fn Display.take_output(edit self) -> List<u8> {
-  output = @view.terminal_output()
-  copy output.bytes[replace(edit @seen, output.size)..]
-}
-
-fn Display.send(edit self, bytes: [u8]) { _ = @pane.push(bytes) }
-
-fn Display.text_after(edit self, time: Duration) -> Text {
-  wait(time)
-  @send(@take_output())
-  @pane.frame(0).text()
-}
-
-fn watch_boardings(count: Size) -> Display {
+fn watch_boardings(count: Size) -> Emulator {
   pilots: [Str] = ["Ann", "Bo", "Cy"]
   write_file("log", framed(List.filled_by(count, i => sample("m{i}", pilot: pilots[i % 3]))))
-  Display { view: start_command("watch log", has_terminal: true) }
+  Emulator.watching_the_log()
 }
 
 test "the live view comes back after four presses of Enter, or clear" with scenarios {
   at_station(() => {
-    var display = watch_boardings(30)
-    whole = display.text_after(1500ms)
+    var terminal = watch_boardings(30)
+    whole = terminal.text_after(1500ms)
     expect whole.starts_with("Harbor log: 30 movements") and whole.contains("Ann    Skua")
 
-    display.send(each("\r\n\r\n\r\n\r\n", "\u{1b}[H\u{1b}[2J$ fg\r\n"))
-    expect not display.text_after(0s).contains("Ann    Skua")
-    expect display.text_after(2s) == whole
+    terminal.send(each("\r\n\r\n\r\n\r\n", "\u{1b}[H\u{1b}[2J$ fg\r\n"))
+    expect not terminal.text_after(0s).contains("Ann    Skua")
+    expect terminal.text_after(2s) == whole
   })
 }
 
@@ -1554,13 +1498,13 @@ test "whatever disturbs the screen, and whenever, all of the view is back in two
   delay: u8,
 ) with scenarios {
   at_station(() => {
-    var display = watch_boardings(if is_full { 30 } else { 2 })
+    var terminal = watch_boardings(if is_full { 30 } else { 2 })
     if has_slow_writer { _ = start_slow_writer("late") }
-    _ = display.text_after(3s + Int(delay) * 10ms)
-    whole = display.pane.frame(0).runs()
-    for disturbance in disturbances { display.send(disturbance.output) }
-    _ = display.text_after(2s)
-    expect display.pane.frame(0).runs() == whole
+    _ = terminal.text_after(3s + Int(delay) * 10ms)
+    whole = terminal.pane.frame(0).runs()
+    for disturbance in disturbances { terminal.send(disturbance.output) }
+    _ = terminal.text_after(2s)
+    expect terminal.pane.frame(0).runs() == whole
   })
 }
 
@@ -1569,27 +1513,27 @@ test "a quiet view never changes on the screen, even between two bytes" with sce
     // Some lines reach the last column, and with 30 movements, the last row.
     records = List.filled_by(each(2, 30), i => sample("m{i}", ship: "Skua".repeat(1 + i % 2 * 30)))
     write_file("log", framed(records))
-    var display = Display { view: start_command("watch log", has_terminal: true) }
-    whole = display.text_after(1500ms)
+    var terminal = Emulator.watching_the_log()
+    whole = terminal.text_after(1500ms)
     expect whole.contains("…")
 
     wait(3s)
-    for byte in display.take_output() {
-      display.send([byte])
-      expect display.pane.frame(0).text() == whole
+    for byte in terminal.take_output() {
+      terminal.send([byte])
+      expect terminal.pane.frame(0).text() == whole
     }
   })
 }
 
 test "once the view has ended, the terminal goes on from its last line, and wraps" with scenarios {
   at_station(() => {
-    var display = watch_boardings(2)
-    shown = display.text_after(3500ms)
-    display.view.signal(each(:int, :term, :kill))
-    expect display.text_after(2s) == shown and display.pane.frame(0).cursor is not none
+    var terminal = watch_boardings(2)
+    shown = terminal.text_after(3500ms)
+    terminal.view.signal(each(:int, :term, :kill))
+    expect terminal.text_after(2s) == shown and terminal.pane.frame(0).cursor is not none
 
-    display.send("\r\n{"x".repeat(81)}")
-    expect display.text_after(0s).trim_end() == "{shown.trim_end()}\n{"x".repeat(80)}\nx"
+    terminal.send("\r\n{"x".repeat(81)}")
+    expect terminal.text_after(0s).trim_end() == "{shown.trim_end()}\n{"x".repeat(80)}\nx"
   })
 }
 

@@ -16,6 +16,20 @@ pub fn with_forged_remark(id: Str) -> Record {
 
 pub fn framed(records: [Record]) -> List<u8> { records.flat_map(record => record.framed()) }
 
+// What becomes of a record in the log.
+pub type Fate = whole | torn | damaged
+
+pub fn Fate.bytes_of(self, record: Record) -> List<u8> {
+  var bytes = record.framed()
+  match self {
+    :whole => {}
+    :torn => bytes.truncate(bytes.size - 1)
+    :damaged => bytes[30] ^= 1
+  }
+
+  bytes
+}
+
 pub fn on_the_day(clock: Str) -> Moment {
   time.Date.of(2025, 3, 4)?.at(time.TimeOfDay.parse(clock) else panic("no time of day"))
     else panic("no date")

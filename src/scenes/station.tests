@@ -1,7 +1,8 @@
 // What the tests in this folder share. Each runs the real main on a simulated station computer,
 // where the log is the file `log`.
 import server/scenarios {
-  CommandResult, HostProcess, main_host, read_file_bytes, run_command, start_command, wait,
+  CommandResult, HostProcess, main_host, read_file, read_file_bytes, run_command, start_command,
+  wait,
 }
 import ../main
 import ../samples { on_the_day }
@@ -27,6 +28,8 @@ pub fn start_slow_writer(id: Str) -> HostProcess {
 
 pub fn log_size() -> Size { (read_file_bytes("log") else []).size }
 
+pub fn log_text() -> Text { read_file("log") else "" }
+
 pub fn ids_listed() -> List<Text> {
   run_command("list log").stdout.lines().map(line => copy (line.split('\t').get(1) else ""))
 }
@@ -45,6 +48,13 @@ pub fn rows_at(clock: Str) -> List<Text> {
 
 pub fn refusal(reason: Str) -> CommandResult {
   CommandResult { exit_code: 2, stderr: "harborlog: {reason} (see --help)\n" }
+}
+
+pub fn id_is_taken(id: Str, position: Size) -> CommandResult {
+  CommandResult {
+    exit_code: 4,
+    stderr: "harborlog: not recorded: a different movement at byte {position} has the id {id}\n",
+  }
 }
 
 pub const not_a_time =
