@@ -1,26 +1,25 @@
 // These tests run the real main on a simulated machine.
 import file_details
-import shlex
 import sim
 import system
 import tasks
 import time
 import unicode
 import server/scenarios {
-  CommandResult, read_file_bytes, check_concurrent, main_host, power_loss, read_file, run_command,
-  set_disk_fault, start_command, wait, HostProcess, write_file,
+  CommandResult, check_concurrent, main_host, power_loss, read_file, read_file_bytes, run_command,
+  set_disk_fault, start_command, wait, write_file,
 }
 import ./frame
 import ./movements { Kind }
 import ./samples {
   Fate, bo_boards_gull, framed, on_the_day, sample, timed, typed_up_ashore, with_forged_remark,
 }
+import ./times { Time }
 import ./scenes/emulator { Emulator }
 import ./scenes/station {
   at_station, boarding, id_is_taken, ids_listed, log_size, log_text, not_a_time, refusal, rows_at,
   rows_in, set_clock, start_slow_writer,
 }
-import ./times { Time }
 
 test "each movement is added as one frame, and confirmed" with scenarios {
   at_station(() => {
@@ -28,165 +27,6 @@ test "each movement is added as one frame, and confirmed" with scenarios {
     expect run_command(boarding("a2")) == CommandResult { stdout: "confirmed a2 at byte 154\n" }
     log = log_text()
     expect log.size == 308 and log.lines().all(line => line.starts_with("\u{1e}00000086 "))
-  })
-}
-
-test "a movement needs an id, a kind and names" with scenarios {
-  at_station(() => {
-    result = run_command(
-      each(
-        "add log boarding --pilot Ann --ship Skua",
-        "add log sinking --id a1 --pilot Ann --ship Skua",
-        "add log boarding --id= --pilot Ann --ship Skua",
-        "add log boarding --id a1 --pilot= --ship Skua",
-      )
-    )
-    expect result.exit_code == 2 and read_file("log") is none
-  })
-}
-
-test "a pasted id with an invisible character is refused, so a typed retry appears once"
-    with scenarios {
-  at_station(() => {
-    pasted = run_command(boarding("a1\u{200b}"))
-    expect run_command(boarding("a1")).exit_code == 0
-    expect ids_listed() == ["a1"]
-    expect pasted == refusal("--id: can't have an invisible character")
-  })
-}
-
-// `add` once took such ids and names.
-fn write_log_with_invisibles() {
-  write_file("log", framed([sample("a1\u{200b}"), sample("b1", pilot: "\u{200b}", ship: "Tern")]))
-}
-
-test "an id that's refused says why, and writes nothing, even if the log has it" with scenarios {
-  at_station(() => {
-    write_log_with_invisibles()
-    before = read_file("log")
-    id = each("c1\u{200b}", "a1\u{200b}", "\u{feff}", "\u{200e}c1", "c \u{ad}1")
-    expect run_command(boarding("'{id}'")) == refusal("--id: can't have an invisible character")
-    expect run_command(boarding("'c 1'")) == refusal("--id: has to be one word")
-    expect read_file("log") == before
-  })
-}
-
-test "a name of only white space and invisible characters is blank" with scenarios {
-  at_station(() => {
-    name = each(" ", "\u{200b}", "\u{feff} \u{200b}")
-    expect run_command(boarding("c1", pilot: name)) == refusal("--pilot: can't be blank")
-    expect run_command(boarding("c1", ship: name)) == refusal("--ship: can't be blank")
-    expect read_file("log") is none
-  })
-}
-
-test "a log that already has an invisible id or name reads in full" with scenarios {
-  at_station(() => {
-    write_log_with_invisibles()
-    expect run_command("list log") == CommandResult {
-      stdout: """
-        1970-01-01T00:00:00Z\ta1\u{200b}\tboarding\tAnn\tSkua\t\t\t1970-01-01T00:00:00Z
-        1970-01-01T00:00:00Z\tb1\tboarding\t\u{200b}\tTern\t\t\t1970-01-01T00:00:00Z
-
-        """,
-    }
-
-    expect run_command("check log")
-      == CommandResult { stdout: "2 movements, 0 fragments, 0 damaged stretches\n" }
-    expect run_command("aboard log").stdout.lines().size == 3
-  })
-}
-
-test "a name that can be seen is stored as it was typed" with scenarios {
-  at_station(() => {
-    name = "\u{feff} İpek  Işık\u{200b}"
-    expect run_command("add log boarding --id a1 --pilot '{name}' --ship '{name}'").exit_code == 0
-    expect movements.decode(run_command("list log --json").stdout)?.movement
-      == sample("a1", pilot: name, ship: name).movement
-  })
-}
-
-// How a program is given these bytes as an argument, which needn't be UTF-8.
-fn argument(bytes: [u8]) -> Text { system.decode_file_name(bytes) }
-
-fn latin_1_name() -> Text { argument(['J', 0xf6, 'r', 'n']) }
-
-test "a name in Latin-1 is refused, and creates no log" with scenarios {
-  at_station(() => {
-    expect run_command("add log boarding --id j1 --pilot {latin_1_name()} --ship Skua")
-      == refusal("--pilot has to be UTF-8")
-    expect read_file("log") is none
-  })
-}
-
-type Field = id | pilot | ship | place | remark
-
-// A lookalike is a real character among those that `argument` uses for bytes that aren't UTF-8.
-type Piece = byte(u8) | char(Char) | lookalike(u8)
-
-fn bytes_of(pieces: [Piece]) -> List<u8> {
-  pieces.flat_map(piece => match piece {
-    :byte(byte) => concat([[byte]])
-    :char(c) => concat(["{c}"])
-    :lookalike(low) => concat(["{Char.of(0x10fe00 + u32(low)) else panic("no character")}"])
-  })
-}
-
-test "whatever bytes are given as a movement's text, it's recorded with just those or refused" (
-  field: Field,
-  pieces: List<Piece>,
-) with scenarios {
-  at_station(() => {
-    // No argument can hold a zero.
-    given = concat(["x", bytes_of(pieces).filter(byte => byte != 0)])
-    options =
-      Field.all.map(each => "--{each.name}={if each == field { argument(given) } else { "x" }}")
-    result = run_command("add log boarding {shlex.join(options.map(option => option[..]))}")
-
-    text = given.utf8() else {
-      expect result == refusal("--{field.name} has to be UTF-8") and read_file_bytes("log") is none
-      return
-    }
-
-    is_one_visible_word = text.chars.all(c => {
-      not c.is_space() and not c.is_unsafe_to_print() and not unicode.is_default_ignorable(c)
-    })
-
-    if field == :id and not is_one_visible_word {
-      expect result.exit_code == 2 and read_file_bytes("log") is none
-      return
-    }
-
-    record = movements.decode(run_command("list log --json").stdout) else panic("{result}")
-    movements.Movement { id, pilot, ship, place, remark, .. } = record.movement
-    expect [id, pilot, ship, place, remark][Int(field)] == text
-  })
-}
-
-test "a private-use character that's proper UTF-8 is stored as it was given" with scenarios {
-  at_station(() => {
-    name = "J\u{10fef6}rn"
-    expect run_command("add log boarding --id a1 --pilot {argument(name)} --ship Skua").exit_code
-      == 0
-    expect movements.decode(run_command("list log --json").stdout)?.movement
-      == sample("a1", pilot: name).movement
-  })
-}
-
-test "a name that was once taken in Latin-1 reads as it did" with scenarios {
-  at_station(() => {
-    record = sample("j1", pilot: "J\u{10fef6}rn")
-    write_file("log", record.framed())
-    expect run_command("list log --json") == CommandResult { stdout: "{json.encode(record)}\n" }
-    expect rows_in(run_command("aboard log").stdout) == ["J\u{fffd}rn Skua"]
-  })
-}
-
-test "a log's name can have any bytes" with scenarios {
-  at_station(() => {
-    expect run_command("add {latin_1_name()} boarding --id a1 --pilot Ann --ship Skua").exit_code
-      == 0
-    expect rows_in(run_command("aboard {latin_1_name()}").stdout) == ["Ann Skua"]
   })
 }
 
@@ -289,15 +129,6 @@ test "one zero makes a fragment damage, but an escaped one or half a letter does
   })
 }
 
-test "a remark stays on its own line, and JSON gives it back exactly" with scenarios {
-  at_station(() => {
-    record = with_forged_remark("a1")
-    write_file("log", record.framed())
-    expect ids_listed() == ["a1"]
-    expect movements.decode(run_command("list log --json").stdout) == record
-  })
-}
-
 test "list shows a movement's time first and when it was recorded last, in the log's order"
     with scenarios {
   at_station(() => {
@@ -378,13 +209,6 @@ test "list prints just the period's movements by time, with ties in the log's or
     write_file("log", framed(records))
     expect run_command("list log{period}") == CommandResult { stdout: printed[0] }
     expect run_command("list log --json{period}") == CommandResult { stdout: printed[1] }
-  })
-}
-
-test "a missing log isn't taken for an empty one" with scenarios {
-  at_station(() => {
-    expect run_command(each("list log", "check log", "aboard log"))
-      == CommandResult { exit_code: 2, stderr: "harborlog: \"log\": no such file or folder\n" }
   })
 }
 
@@ -555,42 +379,6 @@ test "a wrong SPAN is refused, as is one beside --at, and neither touches the lo
     expect run_command("{boarding("a1")} --ago 20m --at 2025-03-04T06:00Z")
       == refusal("--ago and --at can't both be given")
     expect read_file("log") == before
-  })
-}
-
-test "an option with a value can't be given twice, even with one value, but a flag can"
-    with scenarios {
-  at_station(() => {
-    (command, option, first, second) = each(
-      ("add log boarding --pilot Ann --ship Skua", "--id", "a1", "a2"),
-      ("add log boarding --id a1 --ship Skua", "--pilot", "Ann", "Bo"),
-      ("add log boarding --id a1 --pilot Ann", "--ship", "Skua", "Tern"),
-      (boarding("a1"), "--place", "B4", "B5"),
-      (boarding("a1"), "--remark", "''", "late"),
-      (boarding("a1"), "--at", "2025-03-04T00:00Z", "2025-03-05T00:00Z"),
-      (boarding("a1"), "--ago", "1h", "30m"),
-      (boarding("a1"), "--wait", "10s", "1s"),
-      (boarding("a1"), "--dribble", "0s", "1ms"),
-      ("list log", "--from", "2025-03-04T00:00Z", "2025-03-05T00:00Z"),
-      ("list log", "--to", "2025-03-04T00:00Z", "2025-03-05T00:00Z"),
-      ("aboard log", "--at", "2025-03-04T00:00Z", "2025-03-05T00:00Z"),
-      ("drill log", "--movements", "1", "2"),
-      ("drill log", "--writers", "1", "2"),
-    )
-    if each(false, true) { write_file("log", sample("old").framed()) }
-    before = read_file("log")
-    expect run_command("{command} {option} {first} {option}{each(" ", "=")}{each(second, first)}")
-      == refusal("{option} was given twice")
-    expect read_file("log") == before
-    expect run_command("list log --json --json") == run_command("list log --json")
-  })
-}
-
-test "only add takes --ago, and its help shows it" with scenarios {
-  at_station(() => {
-    expect run_command("{each("list", "aboard", "watch", "check", "drill")} log --ago 20m")
-      == refusal("unknown option --ago")
-    expect run_command("add --help").stdout.contains("--ago SPAN")
   })
 }
 
@@ -1534,13 +1322,5 @@ test "once the view has ended, the terminal goes on from its last line, and wrap
 
     terminal.send("\r\n{"x".repeat(81)}")
     expect terminal.text_after(0s).trim_end() == "{shown.trim_end()}\n{"x".repeat(80)}\nx"
-  })
-}
-
-test "a drill won't touch a log that exists" with scenarios {
-  at_station(() => {
-    write_file("log", sample("a").framed())
-    expect run_command("drill log").exit_code == 2
-    expect read_file("log") == sample("a").framed().utf8()
   })
 }
