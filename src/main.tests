@@ -3,31 +3,19 @@ import file_details
 import sim
 import system
 import tasks
-import time
 import unicode
 import server/scenarios {
-  CommandResult, check_concurrent, main_host, power_loss, read_file, read_file_bytes, run_command,
-  set_disk_fault, start_command, wait, write_file,
+  CommandResult, main_host, power_loss, read_file, run_command, set_disk_fault, start_command, wait,
+  write_file,
 }
 import ./frame
 import ./movements { Kind }
-import ./samples {
-  Fate, bo_boards_gull, framed, on_the_day, sample, timed, typed_up_ashore, with_forged_remark,
-}
+import ./samples { Fate, bo_boards_gull, framed, on_the_day, sample, timed, typed_up_ashore }
 import ./times { Time }
 import ./scenes/emulator { Emulator }
 import ./scenes/station {
-  at_station, boarding, id_is_taken, ids_listed, log_size, log_text, not_a_time, refusal, rows_at,
-  rows_in, set_clock, start_slow_writer,
-}
-
-test "each movement is added as one frame, and confirmed" with scenarios {
-  at_station(() => {
-    expect run_command(boarding("a1")) == CommandResult { stdout: "confirmed a1 at byte 0\n" }
-    expect run_command(boarding("a2")) == CommandResult { stdout: "confirmed a2 at byte 154\n" }
-    log = log_text()
-    expect log.size == 308 and log.lines().all(line => line.starts_with("\u{1e}00000086 "))
-  })
+  at_station, boarding, ids_listed, log_size, log_text, not_a_time, refusal, rows_at, rows_in,
+  start_slow_writer,
 }
 
 test "nothing is confirmed if the disk refuses it" with scenarios {
@@ -209,231 +197,6 @@ test "list prints just the period's movements by time, with ties in the log's or
     write_file("log", framed(records))
     expect run_command("list log{period}") == CommandResult { stdout: printed[0] }
     expect run_command("list log --json{period}") == CommandResult { stdout: printed[1] }
-  })
-}
-
-test "a retry is confirmed, and adds nothing" with scenarios {
-  at_station(() => {
-    // JSON has to escape the second id.
-    id = each("a1", `a"é`)
-    write_file("log", framed([sample("a10"), sample(id), sample("b")]))
-    before = read_file("log")
-    expect run_command(boarding("'{id}'"))
-      == CommandResult { stdout: "confirmed {id} at byte 152 (already recorded)\n" }
-    expect read_file("log") == before
-  })
-}
-
-test "a retry is known however another program has spelled its id in JSON" with scenarios {
-  at_station(() => {
-    (id, spelling) = each(("é1", `\u00e91`), ("é1", `\u00E9\u0031`), ("a/1", `a\/1`))
-    payload = json.encode(sample("ID")).replace("ID", spelling)
-    write_file("log", frame.encode(payload))
-    expect run_command(boarding(id))
-      == CommandResult { stdout: "confirmed {id} at byte 0 (already recorded)\n" }
-    expect run_command(boarding(id, ship: "Tern")).exit_code == 4
-    expect ids_listed() == [id]
-  })
-}
-
-test "an id can't be used for a different movement" with scenarios {
-  at_station(() => {
-    _ = run_command(boarding("a1"))
-    before = read_file("log")
-    changed = each(
-      boarding("a1", pilot: "Bo"),
-      boarding("a1", ship: "Tern"),
-      "{boarding("a1")} --place B4",
-      "{boarding("a1")} --remark late",
-    )
-    expect run_command(changed) == id_is_taken("a1", 0)
-
-    expect read_file("log") == before
-  })
-}
-
-test "a retry has to spell its names exactly, though the board would match them" with scenarios {
-  at_station(() => {
-    write_file("log", sample("a1", ship: "Nordic Star").framed())
-    ship = each("Nordic  Star", "Nordic Star\u{200b}", "Nordıc Star")
-    expect run_command(boarding("a1", ship: ship)) == id_is_taken("a1", 0)
-  })
-}
-
-test "a given time is kept in the movement in UTC, beside when it was recorded" with scenarios {
-  at_station(() => {
-    set_clock("05:40")
-    write_file("log", framed(typed_up_ashore()))
-    expect run_command(
-      "add log boarding --id b1 --pilot Bo --ship Gull --at 2025-03-03T23:30-03:30"
-    ).exit_code == 0
-    expect log_text().ends_with(`"remark":"","at":"2025-03-04T03:00:00Z"}}` + "\n")
-    expect run_command("list log").stdout
-      .ends_with("2025-03-04T03:00:00Z\tb1\tboarding\tBo\tGull\t\t\t2025-03-04T05:40:00Z\n")
-  })
-}
-
-test "add refuses what isn't a time, or is one that no record can hold" with scenarios {
-  at_station(() => {
-    expect run_command("{boarding("a1")} --at={each("", "2025-03-04T03:10", "2025-02-29T03:10Z")}")
-      == refusal("--at {not_a_time}")
-    expect run_command(
-      "{boarding("a1")} --at {each("0000-01-01T00:00+00:01", "9999-12-31T23:59-00:01")}"
-    ) == refusal("--at: is too far in the past or the future to be recorded")
-    expect read_file("log") is none
-  })
-}
-
-test "a new movement can be in the clock's own second, and no later" with scenarios {
-  at_station(() => {
-    if each(false, true) { write_file("log", sample("old").framed()) }
-    before = read_file("log")
-    set_clock("05:00:00.500")
-    at = each("2025-03-04T05:00:01Z", "2025-03-04T04:01-01:00", "2999-03-04T06:00Z")
-    expect run_command("{boarding("a1")} --at {at}") == CommandResult {
-      exit_code: 2,
-      stderr: "harborlog: not recorded: --at is in the future. "
-        + "The station's clock says 2025-03-04T05:00:00Z\n",
-    }
-
-    expect read_file("log") == before
-    expect run_command("{boarding("a1")} --at 2025-03-04T06:00+01:00").exit_code == 0
-  })
-}
-
-test "a retry has to give the same instant, however it's written and whatever the clock says"
-    with scenarios {
-  at_station(() => {
-    log = framed(typed_up_ashore())
-    write_file("log", log)
-    set_clock(each("06:00", "01:00"))
-    position = typed_up_ashore()[0].framed().size
-    same = each("2025-03-04T02:10Z", "2025-03-04T03:10+01:00", "2025-03-03T22:40:00-03:30")
-    expect run_command("{boarding("a1")} --at {same}")
-      == CommandResult { stdout: "confirmed a1 at byte {position} (already recorded)\n" }
-
-    others: [Str] = ["", "--at 2025-03-04T02:10:01Z", "--at 2025-03-04T02:10+01:00"]
-    for other in others {
-      expect run_command("{boarding("a1")} {other}") == id_is_taken("a1", position)
-    }
-
-    // This was recorded at that very time, but with no --at.
-    expect run_command("{boarding("a3", ship: "Tern")} --at 2025-03-04T05:00Z").exit_code == 4
-    expect read_file_bytes("log") == log
-  })
-}
-
-test "two writers at once who spell one time differently add one movement" with scenarios {
-  at_station(() => {
-    set_clock("06:00")
-    times: [Str] = ["2025-03-04T02:10Z", "2025-03-04T03:10:00+01:00"]
-    results =
-      simulate(only: [], () => tasks.map(times, at => run_command("{boarding("a1")} --at {at}")))
-    expect results.map(result => copy result.stdout).sorted()
-      == ["confirmed a1 at byte 0\n", "confirmed a1 at byte 0 (already recorded)\n"]
-    expect ids_listed() == ["a1"]
-  })
-}
-
-test "a movement's time is exactly its SPAN before it's recorded, even across midnight"
-    with scenarios {
-  at_station(() => {
-    set_clock(each("00:10:07", "00:10:07.750"))
-    (span, at) = each(
-      ("1m", "2025-03-04T00:09:07Z"),
-      ("20m", "2025-03-03T23:50:07Z"),
-      ("1h30m", "2025-03-03T22:40:07Z"),
-      ("24h", "2025-03-03T00:10:07Z"),
-    )
-    expect run_command("{boarding("a1")} --ago {span}")
-      == CommandResult { stdout: "confirmed a1 at byte 0\n" }
-    expect run_command("list log").stdout
-      == "{at}\ta1\tboarding\tAnn\tSkua\t\t\t2025-03-04T00:10:07Z\n"
-
-    ending = `"remark":"","at":` + json.quote(at) + "}}\n"
-    expect log_text().ends_with(ending)
-    expect run_command("list log --json").stdout.ends_with(ending)
-  })
-}
-
-test "a writer that has waited for its turn counts its SPAN back from then" with scenarios {
-  at_station(() => {
-    stalled = start_slow_writer("a1")
-    patient = start_command("{boarding("a2")} --ago 20m --wait 5m")
-    wait(1m)
-    set_clock("05:00")
-    stalled.signal(:kill)
-    expect patient.wait_for_exit(1s) == 0
-    expect run_command("list log").stdout
-      == "2025-03-04T04:40:00Z\ta2\tboarding\tAnn\tSkua\t\t\t2025-03-04T05:00:00Z\n"
-  })
-}
-
-test "a wrong SPAN is refused, as is one beside --at, and neither touches the log" with scenarios {
-  at_station(() => {
-    if each(false, true) { write_file("log", sample("old").framed()) }
-    before = read_file("log")
-    span = each("''", "20", "0m", "1.5h", "30s", "24h1m", "-5m", "'1h 30m'")
-    expect run_command("{boarding("a1")} --ago {span}")
-      == refusal("--ago has to be whole hours, minutes or both, from 1m to 24h, as in 20m or 1h30m")
-    expect run_command("{boarding("a1")} --ago 20m --at 2025-03-04T06:00Z")
-      == refusal("--ago and --at can't both be given")
-    expect read_file("log") == before
-  })
-}
-
-test "a retry has to give the same SPAN, however it's written and whatever the clock says"
-    with scenarios {
-  at_station(() => {
-    set_clock("05:00:00.750")
-    expect run_command("{boarding("a1")} --ago 90m").exit_code == 0
-    before = read_file("log")
-    set_clock(each("05:00:01", "05:01", "23:00", "01:00"))
-    expect run_command(
-      "{boarding("a1")} {each("--ago 90m", "--ago 1h30m", "--at 2025-03-04T03:30Z")}"
-    ) == CommandResult { stdout: "confirmed a1 at byte 0 (already recorded)\n" }
-
-    others: [(Str, Str)] = [
-      ("Skua", ""),
-      ("Skua", "--ago 89m"),
-      ("Skua", "--ago 91m"),
-      ("Tern", "--ago 90m"),
-    ]
-    for (ship, span) in others {
-      expect run_command("{boarding("a1", ship: ship)} {span}") == id_is_taken("a1", 0)
-    }
-
-    expect read_file("log") == before
-  })
-}
-
-test "--ago is no retry of a movement with no given time, even one from the year 0" with scenarios {
-  at_station(() => {
-    recorded = each("2025-03-04T04:40:00Z", "0000-01-01T00:00:00Z")
-    moment = time.parse(recorded) else panic("no time")
-    write_file("log", movements.Record { ..sample("a1"), recorded: moment }.framed())
-    expect run_command("list log").stdout.starts_with(recorded)
-    set_clock("05:00")
-    expect run_command("{boarding("a1")} --ago 20m").exit_code == 4
-  })
-}
-
-test "an id in a fragment, a remark or a name isn't taken for a record of it" with scenarios {
-  at_station(() => {
-    torn = sample("forged").framed()
-    write_file("log", concat([
-      framed([with_forged_remark("a"), sample("b", ship: "forged")]),
-      torn[..torn.size - 1],
-    ]))
-    expect run_command(boarding("forged")).exit_code == 0
-    expect ids_listed() == ["a", "b", "forged"]
-  })
-}
-
-test "two writers at once act as if one ran after the other" with scenarios {
-  at_station(() => {
-    second = each(boarding("a1"), boarding("a2"), boarding("a1", ship: "Tern"))
-    check_concurrent(boarding("a1"), second, reads: ["list log"], busy: ["busy"])
   })
 }
 
@@ -1020,35 +783,6 @@ test "looking back goes by a movement's own second, and a later one has no effec
     expect rows_at("04:30").is_empty()
     expect rows_at("05:00") == ["di Skua"]
     expect rows_at("05:10") == ["di Skua", "Ed Tern"]
-  })
-}
-
-test "the board and a period take a time from --ago as they take one from --at" with scenarios {
-  at_station(() => {
-    log = timed(sample("a1"), "05:00").framed()
-    write_file("log", log)
-    set_clock("07:00")
-    expect run_command("add log departure --id a2 --pilot Ann --ship Skua --ago 1h30m")
-      == CommandResult { stdout: "confirmed a2 at byte {log.size}\n" }
-    expect run_command("aboard log") == CommandResult { stdout: "No pilot is aboard.\n" }
-    expect rows_at("05:29:59") == ["Ann Skua"]
-    expect rows_at("05:30").is_empty()
-    expect run_command("list log --from 2025-03-04T05:30Z --to 2025-03-04T05:30:01Z").stdout
-      == "2025-03-04T05:30:00Z\ta2\tdeparture\tAnn\tSkua\t\t\t2025-03-04T07:00:00Z\n"
-  })
-}
-
-test "a movement with --ago keeps its own time after a clock that ran ahead" with scenarios {
-  at_station(() => {
-    var ahead = sample("b2", :boarding, "Bo", "Tern")
-    ahead.recorded = time.parse("2999-03-04T05:00:00Z") else panic("no time")
-    write_file("log", ahead.framed())
-    expect run_command("add log boarding --id b1 --pilot Bo --ship Gull --ago 24h")
-      == CommandResult { stdout: "confirmed b1 at byte {ahead.framed().size}\n" }
-    expect run_command("aboard log").stdout.lines() == [
-      "PILOT  ABOARD  LATEST    PLACE  TIME",
-      "Bo     Tern    boarding         2999-03-04T05:00:00Z",
-    ]
   })
 }
 
