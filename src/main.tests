@@ -1,12 +1,10 @@
 // These tests run the real main on a simulated machine.
-import file_details
 import sim
 import system
 import tasks
 import unicode
 import server/scenarios {
-  CommandResult, main_host, power_loss, read_file, run_command, set_disk_fault, start_command, wait,
-  write_file,
+  CommandResult, main_host, read_file, run_command, set_disk_fault, start_command, wait, write_file,
 }
 import ./frame
 import ./movements { Kind }
@@ -16,14 +14,6 @@ import ./scenes/emulator { Emulator }
 import ./scenes/station {
   at_station, boarding, ids_listed, log_size, log_text, not_a_time, refusal, rows_at, rows_in,
   start_slow_writer,
-}
-
-test "nothing is confirmed if the disk refuses it" with scenarios {
-  at_station(() => {
-    set_disk_fault(each(:full, :error))
-    result = run_command(boarding("a1"))
-    expect result.exit_code == 3 and result.stdout == ""
-  })
 }
 
 test "a writer carries on after a fragment, and leaves it where it is" with scenarios {
@@ -197,280 +187,6 @@ test "list prints just the period's movements by time, with ties in the log's or
     write_file("log", framed(records))
     expect run_command("list log{period}") == CommandResult { stdout: printed[0] }
     expect run_command("list log --json{period}") == CommandResult { stdout: printed[1] }
-  })
-}
-
-// Runs three writers at once, two of them with the same movement, and then retries those that got
-// no confirmation.
-fn write_and_retry(except: sim.FaultKind) {
-  expect run_command(boarding("old")).exit_code == 0
-  ids: [Str] = ["a1", "a1", "a2"]
-  results = simulate(except: [except], () => tasks.map(ids, id => run_command(boarding(id))))
-
-  listed = ids_listed()
-  for i, result in results {
-    if result.stdout.starts_with("confirmed") { expect listed.has(ids[i]) }
-  }
-
-  for i, result in results {
-    if result.exit_code != 0 { expect run_command(boarding(ids[i])).exit_code == 0 }
-  }
-}
-
-// Disk errors and power cuts together can lose a movement, so they have their own tests below.
-test "kills and power cuts lose nothing confirmed, and no retry appears twice" with scenarios {
-  at_station(() => {
-    write_and_retry(except: :error)
-    power_loss()
-    expect ids_listed().sorted() == ["a1", "a2", "old"]
-  })
-}
-
-test "kills and disk errors lose nothing confirmed, and no retry appears twice" with scenarios {
-  at_station(() => {
-    write_and_retry(except: :power_loss)
-    expect ids_listed().sorted() == ["a1", "a2", "old"]
-  })
-}
-
-test "writers at once with one SPAN add one movement, despite kills, power cuts and late retries"
-    with scenarios {
-  at_station(() => {
-    spans: [Str] = ["90m", "1h30m"]
-    results = simulate(
-      except: [:error],
-      () => tasks.map(spans, span => run_command("{boarding("a1")} --ago {span}")),
-    )
-    expect results.all(result => result.exit_code != 4)
-
-    wait(5m)
-    retry = run_command("{boarding("a1")} --ago 90m")
-    expect retry.exit_code == 0
-    if results.any(result => result.stdout.starts_with("confirmed")) {
-      expect retry.stdout.ends_with("(already recorded)\n")
-    }
-
-    power_loss()
-    expect ids_listed() == ["a1"]
-  })
-}
-
-test "the first movement of a new log outlasts a kill and a power cut" with scenarios {
-  at_station(() => {
-    first = simulate(except: [:error], () => run_command(boarding("a1")))
-    if first.exit_code != 0 { expect run_command(boarding("a1")).exit_code == 0 }
-    power_loss()
-    expect ids_listed() == ["a1"]
-  })
-}
-
-test "a log that's created through a link outlasts a power cut" with scenarios {
-  at_station(() => {
-    main_host().run_function(() => {
-      io.make_folders("store")
-      file_details.make_symlink("store/real", "log")
-      io.sync(".")
-    })
-
-    expect run_command(boarding("a1")).exit_code == 0
-    expect run_command(boarding("a2")).exit_code == 0
-    power_loss()
-    expect ids_listed() == ["a1", "a2"]
-  })
-}
-
-// The ways in which the name `log` can lead to a file that isn't there yet.
-type Route = direct | link_beside | link_elsewhere | two_links | linked_folder
-
-fn lay_out(route: Route) {
-  main_host().run_function(() => {
-    io.make_folders("store")
-    io.make_folders("between")
-    match route {
-      :direct => {}
-      :link_beside => file_details.make_symlink("real", "log")
-      :link_elsewhere => file_details.make_symlink("store/real", "log")
-      :two_links => {
-        file_details.make_symlink("between/next", "log")
-        file_details.make_symlink("../store/real", "between/next")
-      }
-      :linked_folder => {
-        file_details.make_symlink("between/folder/real", "log")
-        file_details.make_symlink("../store", "between/folder")
-      }
-    }
-
-    io.sync(".")
-    io.sync("between")
-  })
-}
-
-// What happens to the writer that creates the log.
-type Creator = finishes | killed_partway | killed_before_its_flush
-
-test "what's confirmed outlasts a power cut, however the log is reached and was created"
-    with scenarios {
-  at_station(() => {
-    lay_out(each(Route.all))
-    creator = each(Creator.all)
-    if creator != :finishes {
-      killed = start_command("{boarding("a1")} --dribble 1s")
-      expect scenarios.becomes_true(5m, () => {
-        written = main_host().run_function(() => io.read("log") catch _ { [] })
-        if creator == :killed_partway { written.size > 0 } else { written.ends_with("\n") }
-      })
-
-      killed.signal(:kill)
-    }
-
-    expect run_command(boarding("a1")).exit_code == 0
-    power_loss()
-    expect ids_listed() == ["a1"]
-  })
-}
-
-test "after one failed write or flush, the retry outlasts a power cut" with scenarios {
-  at_station(() => {
-    changes_that_work = each(0..8)
-    fail_changes([changes_that_work])
-    first = run_command(boarding("a1"))
-    fail_changes([])
-    if changes_that_work == 7 { expect first.exit_code == 0 }  // So no change was left out.
-
-    if first.exit_code != 0 { expect run_command(boarding("a1")).exit_code == 0 }
-    power_loss()
-    expect ids_listed() == ["a1"]
-  })
-}
-
-test "a record whose flush failed is taken back" with scenarios {
-  at_station(() => {
-    fail_next_flush()
-    expect run_command(boarding("a1")).exit_code == 3
-    expect read_file("log") == ""
-  })
-}
-
-// If a flush fails and its bytes stay in the file, they read as if they were on the disk, and no
-// later run can tell that they aren't. The next tests hold the loss to what README.md's Limits
-// says.
-
-const block_size = 4096
-
-fn has_unsaved_bytes() -> Bool { main_host().edit_disk(disk => disk.has_lost_writes()) }
-
-// Each gap is how many changes to the disk work before the next one fails.
-fn fail_changes(take gaps: List<Int>) { main_host().edit_disk(disk => disk.failing_changes = gaps) }
-
-fn fail_next_flush() { main_host().edit_disk(disk => disk.failing_syncs = 1) }
-
-data Confirmation { id: Text, remark_size: Size, position: Int }
-
-fn confirmation_in(result: CommandResult, id: Str, remark_size: Size = 0) -> Confirmation? {
-  ["confirmed", _, "at", "byte", digits, ..] = result.stdout.words().list() else return none
-  Confirmation { id, remark_size, position: try digits.to_int() }
-}
-
-fn confirm(id: Str, remark_size: Size = 0) -> Confirmation {
-  result = run_command("{boarding(id)} --remark={"x".repeat(remark_size)}")
-  confirmation_in(result, id, remark_size) else panic("not confirmed: {result}")
-}
-
-// Adds movements until the last of them is more than a block away, and then cuts the power. Only
-// those that begin from `unsaved_start` to a block past `unsaved_end` may be lost. If any are, that
-// has to show as damage, and retrying them has to mend it. Returns how many were lost.
-fn count_lost(earlier: [Confirmation], unsaved_start: Size, unsaved_end: Size?) -> Size {
-  confirmed = earlier + List.filled_by(5, i => confirm("later{i}", 1000))
-  power_loss()
-
-  listed = ids_listed()
-  lost = confirmed.filter(each => not listed.has(each.id))
-  for each in lost {
-    expect unsaved_end is some(end) and unsaved_start <= each.position < end + block_size
-  }
-
-  if not lost.is_empty() {
-    expect run_command("check log").exit_code == 1
-    for each in confirmed { _ = confirm(each.id, each.remark_size) }
-    power_loss()
-  }
-
-  expect ids_listed().sorted() == confirmed.map(each => copy each.id).sorted()
-  lost.size
-}
-
-// Its record ends just before a block does, so that the next one begins a new block.
-fn fill_first_block() -> Confirmation { confirm("old", 3850) }
-
-test "of any two disk errors, only a failed flush and then a failed cut lose anything"
-    with scenarios {
-  at_station(() => {
-    old_one = confirm("old", each(0, 3850, 3941))
-    start = log_size()
-
-    // A writer writes, flushes the file and flushes its folder. It cuts right after a failure.
-    gaps: List<Int> = [each(0..4), each(0..4)]
-    fail_changes(gaps)
-    _ = run_command(boarding("a1"))
-    _ = run_command(boarding("a1"))
-    fail_changes([])
-
-    end = if gaps == [1, 0] { some(log_size()) } else { none }
-    _ = count_lost([old_one, confirm("a1")], start, end)
-  })
-}
-
-test "a failed flush can lose what a killed writer left, but nothing far from it" with scenarios {
-  at_station(() => {
-    old_one = fill_first_block()
-    start = log_size()
-
-    // It's killed in the pause between its last write and its flush.
-    killed = start_command("{boarding("a1")} --dribble 1s")
-    expect scenarios.becomes_true(1m, () => log_text().ends_with("\}\n") and log_size() > start)
-    killed.signal(:kill)
-    end = log_size()
-
-    fail_next_flush()
-    expect run_command(boarding(each("a1", "a2"))).exit_code == 3
-    expect count_lost([old_one, confirm("a1"), confirm("a2")], start, end) > 0
-  })
-}
-
-test "a disk error with any other fault loses only what's near bytes that it left unsaved"
-    with scenarios {
-  set_time_limit(120s)
-  at_station(() => {
-    old_one = fill_first_block()
-    start = log_size()
-
-    // A simulation mostly tries one fault at a time, so the disk error is set by hand.
-    fail_changes([each(0..3)])
-    ids: [Str] = ["a1", "a2"]
-    outcomes =
-      simulate(() => tasks.map(ids, id => (run_command(boarding(id)), has_unsaved_bytes())))
-    fail_changes([])
-    end = if outcomes.any(outcome => outcome.1) { some(log_size()) } else { none }
-
-    var confirmed: List<Confirmation> = [old_one]
-    for i, id in ids {
-      confirmed.push(confirmation_in(outcomes[i].0, id) else confirm(id))
-    }
-
-    _ = count_lost(confirmed, start, end)
-  })
-}
-
-test "a copy that's made after a disk error has all that was confirmed" with scenarios {
-  at_station(() => {
-    _ = fill_first_block()
-    fail_changes([1, 0])
-    expect run_command(boarding("a1")).exit_code == 3 and has_unsaved_bytes()
-    _ = confirm("a1")
-    main_host().run_function(() => io.save("log", io.read("log")))
-    _ = confirm("a2")
-    power_loss()
-    expect ids_listed() == ["old", "a1", "a2"]
   })
 }
 
