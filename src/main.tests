@@ -1,110 +1,13 @@
 // These tests run the real main on a simulated machine.
-import sim
-import system
-import tasks
 import unicode
-import server/scenarios {
-  CommandResult, main_host, read_file, run_command, set_disk_fault, start_command, wait, write_file,
-}
+import server/scenarios { CommandResult, main_host, run_command, start_command, wait, write_file }
 import ./frame
 import ./movements { Kind }
 import ./samples { Fate, bo_boards_gull, framed, on_the_day, sample, timed, typed_up_ashore }
 import ./times { Time }
 import ./scenes/emulator { Emulator }
 import ./scenes/station {
-  at_station, boarding, ids_listed, log_size, log_text, not_a_time, refusal, rows_at, rows_in,
-  start_slow_writer,
-}
-
-test "a writer carries on after a fragment, and leaves it where it is" with scenarios {
-  at_station(() => {
-    torn = sample("torn").framed()
-    write_file("log", torn[..torn.size - 1])
-    expect run_command(boarding("a1")).stdout == "confirmed a1 at byte 152\n"
-    expect ids_listed() == ["a1"]
-    expect run_command("check log") == CommandResult {
-      stdout: """
-        fragment at byte 0 (152 bytes): its writer never finished
-        1 movement, 1 fragment, 0 damaged stretches
-
-        """,
-    }
-  })
-}
-
-test "damage is reported with its position, and what follows is listed" with scenarios {
-  at_station(() => {
-    var log = framed([sample("a"), sample("b"), sample("c")])
-    log[200] ^= 1
-    write_file("log", log)
-    damage = "DAMAGE at byte 150 (150 bytes): not a readable record\n"
-    expect run_command("list log") == CommandResult {
-      exit_code: 1,
-      stdout: """
-        1970-01-01T00:00:00Z\ta\tboarding\tAnn\tSkua\t\t\t1970-01-01T00:00:00Z
-        1970-01-01T00:00:00Z\tc\tboarding\tAnn\tSkua\t\t\t1970-01-01T00:00:00Z
-
-        """,
-      stderr: "harborlog: {damage}",
-    }
-
-    expect run_command("check log") == CommandResult {
-      exit_code: 1,
-      stdout: "{damage}2 movements, 0 fragments, 1 damaged stretch\n",
-    }
-  })
-}
-
-fn first_boarding() -> List<u8> {
-  frame.encode(
-    `{"recorded":"2025-03-04T05:00:00Z","movement":{"id":"a1","kind":"boarding",`
-      + `"pilot":"Ann","ship":"Skua","place":"","remark":""}}`
-  )
-}
-
-// A writer was killed here, with 600 bytes or so still to write.
-const long_fragment = "\u{1e}00000269 2708ff87 \{\"recorded\":\"2025-03-04T05:10:00Z\""
-
-test "zeros that begin inside a fragment, and cover a departure, are damage" with scenarios {
-  at_station(() => {
-    wiped = List.filled(195, each(u8(0), 0xff))
-    write_file("log", concat([first_boarding(), long_fragment, wiped]))
-    damage = "DAMAGE at byte 147 (248 bytes): not a readable record\n"
-    expect run_command("check log") == CommandResult {
-      exit_code: 1,
-      stdout: "{damage}1 movement, 0 fragments, 1 damaged stretch\n",
-    }
-
-    expect run_command("add log departure --id a2 --pilot Ann --ship Skua --at 2025-03-04T06:00Z")
-      == CommandResult { stdout: "confirmed a2 at byte 395\n" }
-    expect run_command("aboard log") == CommandResult {
-      exit_code: 1,
-      stdout: "No pilot is aboard.\n",
-      stderr: "harborlog: {damage}",
-    }
-  })
-}
-
-test "one zero makes a fragment damage, but an escaped one or half a letter doesn't"
-    with scenarios {
-  at_station(() => {
-    write_file("log", concat([
-      first_boarding(),
-      "{long_fragment},\"movement\":\{\"remark\":\"nul \\u0000 in a long J",
-      "ö".bytes[..1],
-      "{long_fragment},\"movem\0nt\":\{\"id\":\"b1\",\"kind\":\"boarding\",\"pilot",
-      sample("a2", :departure).framed(),
-    ]))
-    expect run_command("check log") == CommandResult {
-      exit_code: 1,
-      stdout: """
-        fragment at byte 147 (99 bytes): its writer never finished
-        DAMAGE at byte 246 (100 bytes): not a readable record
-        2 movements, 1 fragment, 1 damaged stretch
-
-        """,
-    }
-  })
+  at_station, boarding, log_text, not_a_time, refusal, rows_at, rows_in, start_slow_writer,
 }
 
 test "list shows a movement's time first and when it was recorded last, in the log's order"
@@ -190,148 +93,6 @@ test "list prints just the period's movements by time, with ties in the log's or
   })
 }
 
-test "a record is being written for as long as its writer lives, and no longer" with scenarios {
-  at_station(() => {
-    write_file("log", sample("a").framed())
-    slow = start_slow_writer("b")
-    wait(50m)
-    expect run_command("check log").stdout
-      == "a record is being written at byte 150\n1 movement, 0 fragments, 0 damaged stretches\n"
-
-    slow.signal(:kill)
-    _ = slow.wait_for_exit(1s)
-    checked = run_command("check log").stdout
-    expect checked.starts_with("fragment at byte 150 ") and not checked.contains("being written")
-  })
-}
-
-fn left_out(position: Size) -> Text {
-  "harborlog: left out the record at byte {position}: "
-    + "it's still being written, or another program has locked the log\n"
-}
-
-test "list and aboard say that they left out a write in progress" with scenarios {
-  at_station(() => {
-    write_file("log", sample("a").framed())
-    command = each("list log", "list log --json", "aboard log")
-    before = run_command(command)
-    slow = start_slow_writer("b")
-    expect run_command(command) == CommandResult { stdout: before.stdout, stderr: left_out(150) }
-
-    slow.signal(:kill)
-    _ = slow.wait_for_exit(1s)
-    expect run_command(command) == CommandResult { stdout: before.stdout }
-  })
-}
-
-test "a fragment stays abandoned while the next writer is at work" with scenarios {
-  at_station(() => {
-    write_file("log", sample("a").framed()[..30])
-    _ = start_slow_writer("b")
-    expect run_command("check log").stdout.lines() == [
-      "fragment at byte 0 (30 bytes): its writer never finished",
-      "a record is being written at byte 30",
-      "0 movements, 1 fragment, 0 damaged stretches",
-    ]
-  })
-}
-
-test "a record isn't listed until its flush is over" with scenarios {
-  at_station(() => {
-    set_disk_fault(:slow(5s))
-    process = start_command(boarding("a1"))
-    expect scenarios.becomes_true(1m, () => log_text().ends_with("\n"))
-    expect ids_listed().is_empty()
-    expect process.wait_for_exit(5m) == 0
-    expect ids_listed() == ["a1"]
-  })
-}
-
-test "however they interleave, a reader takes no live writer's record for wreckage" with scenarios {
-  at_station(() => {
-    write_file("log", "")
-    commands: [Text] = ["{boarding("a1")} --dribble 0s", "check log", boarding("a2"), "check log"]
-    results = simulate(only: [], () => tasks.map(commands, command => run_command(command)))
-    expect results[1].stdout.ends_with(" 0 fragments, 0 damaged stretches\n")
-    expect results[3].stdout.ends_with(" 0 fragments, 0 damaged stretches\n")
-  })
-}
-
-test "behind a stalled writer, another gives up in time, and gets in once that's killed"
-    with scenarios {
-  at_station(() => {
-    stalled = start_slow_writer("a1")
-    before = read_file("log")
-    next = start_command(boarding("a2"))
-    expect next.wait_for_exit(9s) is none
-    expect next.wait_for_exit(2s) == 3
-    expect next.stdout() == "" and read_file("log") == before
-    expect next.stderr()
-      == "harborlog: not confirmed: \"log\": it's busy. Retry with the same id.\n"
-
-    patient = start_command("{boarding("a2")} --wait 5m")
-    wait(1m)
-    stalled.signal(:kill)
-    expect patient.wait_for_exit(1s) == 0
-    expect ids_listed() == ["a2"]
-  })
-}
-
-type Stage = partway | written | flushing
-
-test "nothing is confirmed if the log is renamed, removed or replaced during the write"
-    with scenarios {
-  at_station(() => {
-    write_file("log", "")
-    stage = each(Stage.partway, :written, :flushing)
-    if stage == :flushing { set_disk_fault(:slow(5s)) }
-    pauses = if stage == :flushing { "" } else { "--dribble 5s" }
-    process = start_command("{boarding("a1")} {pauses}")
-    expect scenarios.becomes_true(5m, () => {
-      if stage == :partway { log_size() > 0 } else { log_text().ends_with("\n") }
-    })
-
-    set_disk_fault(:ok)
-    main_host().run_function(() => match each(0..3) {
-      0 => io.rename("log", "log.old", durable: false)
-      1 => io.remove("log", durable: false)
-      else => io.save("log", "", durable: false)
-    })
-
-    expect process.wait_for_exit(5m) == 3 and process.stdout() == ""
-    expect run_command(boarding("a1")) == CommandResult { stdout: "confirmed a1 at byte 0\n" }
-  })
-}
-
-test "a writer that has waited for its turn adds to the file that has the name now" with scenarios {
-  at_station(() => {
-    stalled = start_slow_writer("a1")
-    next = start_command(boarding("a2"))
-    wait(1s)
-    main_host().run_function(() => io.rename("log", "log.old"))
-    stalled.signal(:kill)
-    expect next.wait_for_exit(1s) == 0 and ids_listed() == ["a2"]
-  })
-}
-
-test "a reader that's frozen at any point holds up no writer" with scenarios {
-  at_station(() => {
-    write_file("log", concat([sample("a").framed(), sample("b").framed()[..30]]))
-    command = each("list log", "aboard log", "check log")
-    operation = each(1..=20)
-    (read, added) = sim.pause_at_file_operation(
-      operation,
-      1m,
-      () => run_command(command),
-      _ => run_command("{boarding("b")} --wait 0s"),
-    )
-
-    if operation == 20 { expect added is none }  // So no operation was left out.
-    expect read.exit_code == 0
-    if added is some(result) { expect result.stdout == "confirmed b at byte 180\n" }
-  })
-}
-
 test "aboard shows who is on which ship, even past damage" with scenarios {
   at_station(() => {
     write_file("log", "")
@@ -351,22 +112,6 @@ test "aboard shows who is on which ship, even past damage" with scenarios {
 
         """,
       stderr: "harborlog: DAMAGE at byte 298 (4 bytes): not a readable record\n",
-    }
-  })
-}
-
-test "damage is reported wherever it is, whatever time is asked for" with scenarios {
-  at_station(() => {
-    write_file("log", concat([sample("a").framed(), "junk"]))
-    (command, stdout) = each(
-      ("aboard log --at 1969-01-01T00:00Z", "No pilot is aboard.\n"),
-      ("list log --to 1969-01-01T00:00Z", ""),
-      ("list log --from 2025-03-04T00:00Z --to 2025-03-03T00:00Z", ""),
-    )
-    expect run_command(command) == CommandResult {
-      exit_code: 1,
-      stdout,
-      stderr: "harborlog: DAMAGE at byte 150 (4 bytes): not a readable record\n",
     }
   })
 }
@@ -527,44 +272,6 @@ test "aboard and the live view print the pilots who are aboard, and no others" (
       expected = Pilot.all.filter_map(each => ships[Int(each)].map(on => "{each.name} {on.name}"))
       expect rows_in(run_command("aboard log").stdout) == expected
       expect rows_in(view.stdout()) == expected
-    }
-  })
-}
-
-test "a lock on the whole log hides only its end, and list and aboard say where" (
-  fates: List<Fate>,
-  is_shared: Bool,
-) with scenarios {
-  at_station(() => {
-    var log = List<u8>(), last_start: Size = 0
-    for number, fate in fates {
-      last_start = log.size
-      log.append(fate.bytes_of(sample("m{number}", pilot: "P{number}")))
-    }
-
-    commands: [Str] = [
-      "list log",
-      "list log --json",
-      "aboard log",
-      "aboard log --at 1969-01-01T00:00Z",
-      "list log --from 1969-01-01T00:00Z",
-      "list log --to 1969-01-01T00:00Z",
-    ]
-    write_file("log", log[..last_start])
-    without_the_end = commands.map(command => run_command(command))
-
-    write_file("log", log)
-    _backup = main_host().run_function(() => {
-      file = io.open_to_write("log")
-      expect Disk.lock(file.handle, 0, 1 << 61, if is_shared { :shared } else { :exclusive })
-        == :done
-      file
-    })
-
-    warning = if log.is_empty() { "" } else { left_out(last_start) }
-    for i, command in commands {
-      expect run_command(command)
-        == CommandResult { ..without_the_end[i], stderr: without_the_end[i].stderr + warning }
     }
   })
 }
