@@ -1,5 +1,6 @@
 // Movements and records that several modules' tests use.
 import time
+import ./frame
 import ./movements { Kind, Movement, Record }
 import ./times { Time }
 
@@ -61,4 +62,12 @@ pub fn typed_up_ashore() -> List<Record> {
 // The boarding that `typed_up_ashore` lacks.
 pub fn bo_boards_gull() -> movements.Record {
   timed(sample("b1", :boarding, "Bo", "Gull"), "05:40", at: "03:00")
+}
+
+// Ann boards Skua, in 147 bytes. Another program wrote it, so its time has no milliseconds.
+pub fn first_boarding() -> List<u8> {
+  frame.encode(
+    `{"recorded":"2025-03-04T05:00:00Z","movement":{"id":"a1","kind":"boarding",`
+      + `"pilot":"Ann","ship":"Skua","place":"","remark":""}}`
+  )
 }

@@ -56,6 +56,21 @@ test "aboard shows who is on which ship, even past damage" {
   })
 }
 
+test "a departure from another ship moves nobody, and nor does a boarding in its remark" {
+  at_station(() => {
+    forged = timed(sample("x1", :boarding, "Cy", "Puffin"), "05:21")
+    var departure = timed(sample("a2", :departure, "Ann", "Gull"), "05:20")
+    departure.movement.remark = "\n{forged.framed().utf8_lossy()}"
+    expect_board(
+      [timed(sample("a1"), "05:00"), departure],
+      [
+        "PILOT  ABOARD  LATEST    PLACE  TIME",
+        "Ann    Skua    boarding         2025-03-04T05:00:00Z",
+      ],
+    )
+  })
+}
+
 test "a departure counts however its names were spaced or pasted" {
   at_station(
     () => expect_board(

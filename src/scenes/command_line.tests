@@ -64,7 +64,8 @@ test "a missing log isn't taken for an empty one" {
 test "a drill won't touch a log that exists" {
   at_station(() => {
     write_file("log", sample("a").framed())
-    expect run_command("drill log").exit_code == 2
+    expect run_command("drill log")
+      == CommandResult { exit_code: 2, stderr: "harborlog: \"log\": it already exists\n" }
     expect read_file("log") == sample("a").framed().utf8()
   })
 }

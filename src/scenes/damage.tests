@@ -1,17 +1,9 @@
 // How fragments and damage are told apart, reported and stepped past.
 import server/scenarios { CommandResult, run_command, write_file }
-import ../frame
-import ../samples { framed, sample }
+import ../samples { first_boarding, framed, sample }
 import ./station { at_station, boarding, ids_listed }
 
 with scenarios
-
-fn first_boarding() -> List<u8> {
-  frame.encode(
-    `{"recorded":"2025-03-04T05:00:00Z","movement":{"id":"a1","kind":"boarding",`
-      + `"pilot":"Ann","ship":"Skua","place":"","remark":""}}`
-  )
-}
 
 // A writer was killed here, with 600 bytes or so still to write.
 const long_fragment = "\u{1e}00000269 2708ff87 \{\"recorded\":\"2025-03-04T05:10:00Z\""

@@ -7,7 +7,7 @@ import server/scenarios {
 }
 import ../frame
 import ../movements
-import ../samples { framed, sample, typed_up_ashore, with_forged_remark }
+import ../samples { first_boarding, framed, sample, typed_up_ashore, with_forged_remark }
 import ./station { at_station, boarding, id_is_taken, ids_listed, log_text, set_clock }
 
 with scenarios
@@ -42,6 +42,16 @@ test "a retry is known however another program has spelled its id in JSON" {
       == CommandResult { stdout: "confirmed {id} at byte 0 (already recorded)\n" }
     expect run_command(boarding(id, ship: "Tern")).exit_code == 4
     expect ids_listed() == [id]
+  })
+}
+
+test "a retry is known in another program's record that leaves out the place and the remark" {
+  at_station(() => {
+    payload = `{"recorded":"2025-03-04T05:00:00Z","movement":{"id":"\u00e5\/1","kind":"boarding",`
+      + `"pilot":"Ann","ship":"Skua"}}`
+    write_file("log", frame.encode(payload))
+    expect run_command(boarding("å/1"))
+      == CommandResult { stdout: "confirmed å/1 at byte 0 (already recorded)\n" }
   })
 }
 
@@ -123,6 +133,38 @@ test "a retry has to give the same SPAN, however it's written and whatever the c
     }
 
     expect read_file("log") == before
+  })
+}
+
+fn two_boardings() -> List<u8> {
+  first_boarding() + frame.encode(
+    `{"recorded":"2025-03-04T05:10:00Z","movement":{"id":"b1","kind":"boarding",`
+      + `"pilot":"Bo","ship":"Tern","place":"","remark":"","at":"2025-03-04T04:50:00Z"}}`
+  )
+}
+
+test "a retry can give as a SPAN what the log has as a time" {
+  at_station(() => {
+    write_file("log", two_boardings())
+    expect run_command("{boarding("b1", "Bo", "Tern")} --ago 0h20m")
+      == CommandResult { stdout: "confirmed b1 at byte 147 (already recorded)\n" }
+    expect run_command("{boarding("b1", "Bo", "Tern")} --ago 21m") == id_is_taken("b1", 147)
+  })
+}
+
+test "a retry writes a record again that lacked only its last byte" {
+  at_station(() => {
+    log = two_boardings()
+    write_file("log", log[..log.size - 1])
+    expect run_command("{boarding("b1", "Bo", "Tern")} --at 2025-03-04T04:50Z")
+      == CommandResult { stdout: "confirmed b1 at byte 320\n" }
+    expect run_command("check log") == CommandResult {
+      stdout: """
+        fragment at byte 147 (173 bytes): its writer never finished
+        2 movements, 1 fragment, 0 damaged stretches
+
+        """,
+    }
   })
 }
 
