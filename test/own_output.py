@@ -1,6 +1,6 @@
 #!/usr/bin/env python3
-# Makes each kind of slip at each word of each command, and sends what that prints into the log.
-import os, subprocess
+# Sends what each command prints into its own log, which has to stay as it was.
+import itertools, os, subprocess
 
 COMMANDS = [
     "add h.log departure --id 2 --pilot Ann --ship Skua --ago 20m",
@@ -11,6 +11,7 @@ COMMANDS = [
     "watch h.log",
     "drill h.log --writers 2",
 ]
+BARE_COMMANDS = ["list h.log", "aboard h.log", "drill h.log"]
 NAMES = ["h.log", "./h.log", "hard", "soft", b"odd\xf6", "--log=h.log"]
 REFUSAL = b"harborlog: the output would go into the log, and damage it\n"
 
@@ -25,6 +26,7 @@ def contents(name):
         return file.read()
 
 
+# Makes each kind of slip at each word.
 def slips(words):
     for at, word in enumerate(words):
         head, tail = words[:at], words[at + 1 :]
@@ -40,7 +42,10 @@ def slips(words):
                 yield head + [name, "--oops"] + tail
 
 
+# The log has damage, so that there's something to warn of.
 assert run("add h.log boarding --id 1 --pilot Ann --ship Skua".split())[0] == 0
+with open("h.log", "ab") as file:
+    file.write(b"junk\n")
 log = contents("h.log")
 open("other.log", "w").close()
 os.link("h.log", "hard")
@@ -55,18 +60,34 @@ def expect(words, expected, **streams):
 
 
 with open("h.log", "ab") as into_log:
+    # No command runs with either stream in the log, whatever name the log is reached by. The live
+    # view would report its own lines as damage for ever.
+    for command, name in itertools.product(COMMANDS + BARE_COMMANDS, ["h.log", "hard", "soft"]):
+        words = command.replace("h.log", name).split()
+        expect(words, (2, None, REFUSAL), stdout=into_log)
+        expect(words, (2, REFUSAL, None), stderr=into_log)
+        expect(words, (2, None, None), stdout=into_log, stderr=into_log)
+
+    # Nor does a command line that's wrong, or that asks for help, print into it.
     for command in COMMANDS:
         for words in slips(command.split()):
             if any(name in words for name in NAMES):
                 expect(words, (2, None, None), stdout=into_log, stderr=into_log)
 
     # With just one stream in the log, the other gets what it would have, or else the refusal.
-    for line in ["ad h.log", "list h.log --from noon", "list h.log --help", "help list h.log"]:
+    for line in [
+        "ad h.log",
+        "add h.log departure --id 2 --pilot Ann --ship Skua --ago 20",
+        "list h.log --from noon",
+        "list h.log --help",
+        "help list h.log",
+    ]:
         words = line.split()
         code, out, err = run(words)
         assert bool(out) != bool(err)
         expect(words, (2, None, REFUSAL) if out else (code, None, err), stdout=into_log)
         expect(words, (2, REFUSAL, None) if err else (code, out, None), stderr=into_log)
+        expect(words, (2, None, None), stdout=into_log, stderr=into_log)
 
 # A file that isn't the log gets help and complaints, even if its name is on the command line.
 for name, line in [
