@@ -1,77 +1,21 @@
-// The command line, and what each command prints. README.md lists the exit codes.
+// What each command prints. README.md lists the exit codes.
 import cli
 import io
 import json
 import sockets
 import ./board { Board }
+import ./command_line { Add, Command, Drill, Listing }
 import ./drill
 import ./in_flight { Extent }
 import ./lock_holder
-import ./movements { Kind, Movement, NewId, NewName, Record }
+import ./movements { Movement, Record }
 import ./own_output { Streams }
 import ./reader
 import ./report { Tally }
 import ./scan { Entry }
-import ./times { Span, Time, Typed }
-import ./verbatim { Verbatim }
+import ./times { Time, Typed }
 import ./watch
 import ./writer
-
-// Keeps the harbor's movements in one file, which many programs add to and follow at once.
-type Command =
-  | add(log: cli.File, Add)          // record a movement, and confirm it once it's on the disk
-  | list(log: cli.File, Listing)     // print every movement
-  | aboard(log: cli.File, Aboard)    // print which pilot is aboard which ship
-  | watch(log: cli.File)             // keep a live view of that open
-  | check(log: cli.File)             // print the position of every fragment and all damage
-  | drill(new_log: cli.File, Drill)  // kill writers at random, and check what they leave
-
-data Add {
-  kind: Kind,  // boarding, berthing or departure
-  id: NewId,   // names this movement. Give the same one when you retry
-  pilot: NewName,
-  ship: NewName,
-  place: Verbatim?,  // the berth or the boarding ground
-  remark: Verbatim?,
-  at: Recordable?,       // when it happened, such as 2025-03-04T03:10+01:00, if not just now
-  ago: Span?,            // or how long ago it happened, such as 20m or 1h30m, up to 24h
-  wait: Duration = 10s,  // how long to wait for other writers
-  dribble: Duration?,    // for drills: write in parts, and pause this long after each
-} where at is none or ago is none, "--ago and --at can't both be given"
-
-data Listing {
-  json: Bool,    // print each as a line of JSON, with its text exactly as it was given
-  from: Typed?,  // print just those from this time on, in order of time
-  to: Typed?,    // print just those before this time, in order of time
-}
-
-data Aboard {
-  at: Typed?,  // as it was at this time, such as 2025-03-04T03:10+01:00
-}
-
-data Drill {
-  movements: Positive = 200,  // how many to record
-  writers: Positive = 4,      // how many to run at once
-}
-
-type Recordable = Typed
-  where Time.of(it.moment) is not none, "is too far in the past or the future to be recorded"
-
-type Positive = Size where it >= 1
-
-Command is cli.Cli
-
-Add is cli.Cli {
-  kind as "KIND"
-  id as "--id ID"
-  pilot as "--pilot NAME"
-  ship as "--ship NAME"
-  at as "--at TIME"
-  ago as "--ago SPAN"
-}
-
-Listing is cli.Cli { from as "--from TIME", to as "--to TIME" }
-Aboard is cli.Cli { at as "--at TIME" }
 
 const success: u8 = 0
 const damage_found: u8 = 1
@@ -176,13 +120,6 @@ fn list(log: Path, options: Listing) -> u8 {
   exit_code
 }
 
-fn Listing.has_period(self) -> Bool { @from is not none or @to is not none }
-
-fn Listing.covers(self, time: Moment) -> Bool {
-  if @from is some(start) and time < start.moment { return false }
-  if @to is some(end) { time < end.moment } else { true }
-}
-
 fn aboard(log: Path, at: Typed?) -> u8 {
   // Nothing that happened later has any effect.
   claim before Board.apply(_, record) {
@@ -239,13 +176,6 @@ fn run_drill(log: Path, options: Drill) -> u8 {
   success
 }
 
-fn Command.log(self) -> Path {
-  match self {
-    :add(log, _) | :list(log, _) | :aboard(log, _) | :drill(log, _) => log.path()
-    :watch(log) | :check(log) => log.path()
-  }
-}
-
 // Whatever is printed into the log is damage, so even the refusal is kept out of it.
 fn refuse_to_print(into_log: Streams) -> u8 {
   refusal = "harborlog: the output would go into the log, and damage it"
@@ -291,9 +221,6 @@ fn run(command: Command) -> u8 {
 }
 
 fn main() -> u8 {
-  command = cli.read<Command>("harborlog", reject_repeats: true, prints_help: false) catch e {
-    return report_usage(e)
-  }
-
+  command = command_line.read() catch e { return report_usage(e) }
   run(command) catch e { io.report(failed, "harborlog: {e}") }
 }

@@ -1,6 +1,7 @@
 // Finds out whether what a command prints would go into its own log.
 import cli
 import io
+import ./command_line { text_options }
 
 // Which of standard output and standard error lead to the log.
 pub data Streams { output: Bool, errors: Bool }
@@ -19,8 +20,6 @@ pub fn leading_to(logs: [Path]) -> Streams {
 fn leads_to(stream: Path, log: Path) -> Bool {
   io.is_same_file(stream, log) catch _ { false }
 }
-
-const text_options: [Str] = ["--id", "--pilot", "--ship", "--place", "--remark"]
 
 // On a command line that couldn't be read, the log may be any word but the command's name, and a
 // movement's text. If options come before LOG, one that lacks its value may have taken even that.

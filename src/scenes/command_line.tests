@@ -1,7 +1,8 @@
 // The options that each command takes, and the log that it names.
 import server/scenarios { CommandResult, read_file, run_command, write_file }
+import ../command_line { text_options }
 import ../samples { sample }
-import ./station { at_station, boarding, refusal }
+import ./station { at_station, boarding, latin_1_name, refusal }
 
 with scenarios
 
@@ -51,6 +52,20 @@ test "only add takes --ago, and its help shows it" {
     expect run_command("{each("list", "aboard", "watch", "check", "drill")} log --ago 20m")
       == refusal("unknown option --ago")
     expect run_command("add --help").stdout.contains("--ago SPAN")
+  })
+}
+
+test "`text_options` has just the options that add takes as text" {
+  at_station(() => {
+    help = run_command("add --help").stdout
+    options = Set.of(help.words().filter(word => word.starts_with("--")).map(word => copy word))
+    taking_text = options.keys().filter(option => {
+      others = ["--id", "--pilot", "--ship"].filter(other => other != option)
+      command = "add log boarding {others.map(other => "{other}=x").join(" ")}"
+      run_command("{command} {option}={latin_1_name()}") == refusal("{option} has to be UTF-8")
+    })
+
+    expect taking_text.sorted() == text_options.map(option => copy option).sorted()
   })
 }
 

@@ -1,5 +1,6 @@
 // What the tests in this folder share. Each runs the real main on a simulated station computer,
 // where the log is the file `log`.
+import system
 import server/scenarios {
   CommandResult, HostProcess, main_host, read_file, read_file_bytes, run_command, start_command,
   wait,
@@ -14,6 +15,11 @@ pub fn set_clock(clock: Str) {
   now = main_host().run_function(() => Clock.now())
   scenarios.move_clock(on_the_day(clock) - now.round_down(1ms))
 }
+
+// How a program is given these bytes as an argument, which needn't be UTF-8.
+pub fn argument(bytes: [u8]) -> Text { system.decode_file_name(bytes) }
+
+pub fn latin_1_name() -> Text { argument(['J', 0xf6, 'r', 'n']) }
 
 pub fn boarding(id: Str, pilot: Str = "Ann", ship: Str = "Skua") -> Text {
   "add log boarding --id {id} --pilot '{pilot}' --ship '{ship}'"

@@ -1,19 +1,13 @@
 // Which ids, names and remarks `add` takes, and how they're kept.
 import json
 import shlex
-import system
 import unicode
 import server/scenarios { CommandResult, read_file, read_file_bytes, run_command, write_file }
 import ../movements
 import ../samples { framed, sample, with_forged_remark }
-import ./station { at_station, boarding, ids_listed, refusal, rows_in }
+import ./station { argument, at_station, boarding, ids_listed, latin_1_name, refusal, rows_in }
 
 with scenarios
-
-// How a program is given these bytes as an argument, which needn't be UTF-8.
-fn argument(bytes: [u8]) -> Text { system.decode_file_name(bytes) }
-
-fn latin_1_name() -> Text { argument(['J', 0xf6, 'r', 'n']) }
 
 // `add` once took such ids and names.
 fn write_log_with_invisibles() {
