@@ -1,27 +1,21 @@
 // What each command prints. README.md lists the exit codes.
-import cli
 import io
 import json
 import sockets
 import ./board { Board }
 import ./command_line { Add, Command, Drill, Listing }
 import ./drill
+import ./exit_codes
 import ./in_flight { Extent }
 import ./lock_holder
 import ./movements { Movement, Record }
-import ./own_output { Streams }
+import ./own_output
 import ./reader
 import ./report { Tally }
 import ./scan { Entry }
 import ./times { Time, Typed }
 import ./watch
 import ./writer
-
-const success: u8 = 0
-const damage_found: u8 = 1
-const failed: u8 = 2
-const not_confirmed: u8 = 3
-const id_taken: u8 = 4
 
 // Nothing but a writer changes a file, except that a drill creates its log and starts writers.
 claim never uses files except [
@@ -35,7 +29,7 @@ claim never uses files except [
 fn add(log: Path, options: Add) -> u8 {
   // Nothing is confirmed, in words or by the exit code, unless it was recorded.
   claim before Console.print(_) { writer.record returned _ }
-  claim if result == success { writer.record returned _ }
+  claim if result == exit_codes.success { writer.record returned _ }
 
   // What's recorded is what was typed, in the log that was named.
   claim before writer.record(path, given, span, patience, _) {
@@ -73,7 +67,7 @@ fn add(log: Path, options: Add) -> u8 {
   ) catch e {
     return match e {
       writer.IdTaken(taken) => io.report(
-        id_taken,
+        exit_codes.id_taken,
         "harborlog: not recorded: a different movement at byte {taken.position} has the id {id}",
       )
       writer.InTheFuture(refusal) => report_future(refusal.now)
@@ -84,13 +78,13 @@ fn add(log: Path, options: Add) -> u8 {
   // The turn is over, so a terminal that has stopped taking output holds up no other writer.
   note = if receipt.was_there { " (already recorded)" } else { "" }
   Console.print("confirmed {id} at byte {receipt.position}{note}")
-  success
+  exit_codes.success
 }
 
 fn report_future(now: Moment) -> u8 {
   clock = report.to_the_second(now)
   io.print_error("harborlog: not recorded: --at is in the future. The station's clock says {clock}")
-  failed
+  exit_codes.failed
 }
 
 fn report_unconfirmed(log: Path, cause: io.Error) -> u8 {
@@ -99,11 +93,11 @@ fn report_unconfirmed(log: Path, cause: io.Error) -> u8 {
     io.print_error("harborlog: process {holder} has the lock. If it's stuck, it's safe to kill.")
   }
 
-  not_confirmed
+  exit_codes.not_confirmed
 }
 
 fn list(log: Path, options: Listing) -> u8 {
-  var sheet = List<(Moment, Text)>(), exit_code = success
+  var sheet = List<(Moment, Text)>(), exit_code = exit_codes.success
   extent = reader.read_all(log, entry => match entry.finding {
     :record(record) => if options.covers(record.time()) {
       line = if options.json { json.encode(record) } else { report.line(entry) }
@@ -126,7 +120,7 @@ fn aboard(log: Path, at: Typed?) -> u8 {
     if at is some(last) { record.time() <= last.moment }
   }
 
-  var pilots = Board.new(), exit_code = success
+  var pilots = Board.new(), exit_code = exit_codes.success
   extent = reader.read_all(log, entry => match entry.finding {
     :record(record) => if had_happened(record, at) { pilots.apply(record) }
     :fragment => {}
@@ -144,7 +138,7 @@ fn had_happened(record: Record, at: Typed?) -> Bool {
 
 fn warn_of_damage(entry: Entry) -> u8 {
   io.print_error("harborlog: {report.line(entry)}")
-  damage_found
+  exit_codes.damage_found
 }
 
 // Another program's lock looks like a writer's, so what it hides may have been confirmed.
@@ -161,7 +155,7 @@ fn check(log: Path) -> u8 {
 
   if report.unfinished(extent) is some(line) { Console.print(line) }
   Console.print(tally.summary())
-  if tally.damaged > 0 { damage_found } else { success }
+  if tally.damaged > 0 { exit_codes.damage_found } else { exit_codes.success }
 }
 
 fn run_drill(log: Path, options: Drill) -> u8 {
@@ -170,29 +164,10 @@ fn run_drill(log: Path, options: Drill) -> u8 {
   Console.print("retries that found their movement already recorded: {outcome.found_by_retry}")
   Console.print("the log has {outcome.tally.summary()}")
   for fault in outcome.faults { Console.print("FAILED: {fault}") }
-  if not outcome.faults.is_empty() { return damage_found }
+  if not outcome.faults.is_empty() { return exit_codes.drill_found_a_fault }
 
   Console.print("passed: each confirmed movement is there once, and the live reader saw the same")
-  success
-}
-
-// Whatever is printed into the log is damage, so even the refusal is kept out of it.
-fn refuse_to_print(into_log: Streams) -> u8 {
-  refusal = "harborlog: the output would go into the log, and damage it"
-  if not into_log.errors {
-    io.print_error(refusal)
-  } else if not into_log.output {
-    Console.print(refusal)
-  }
-
-  failed
-}
-
-// Help goes to standard output, and a complaint to standard error.
-fn report_usage(stop: cli.Error) -> u8 {
-  into_log = own_output.leading_to(own_output.possible_logs(stop))
-  would_damage = if stop.reason is :help { into_log.output } else { into_log.errors }
-  if would_damage { refuse_to_print(into_log) } else { cli.report(stop) }
+  exit_codes.success
 }
 
 fn run(command: Command) -> u8 {
@@ -204,8 +179,7 @@ fn run(command: Command) -> u8 {
     }
   }
 
-  into_log = own_output.leading_to([command.log()])
-  if into_log.output or into_log.errors { return refuse_to_print(into_log) }
+  if own_output.refuse_if_sent_to(command.log()) is some(exit_code) { return exit_code }
 
   match command {
     :add(log, options) => add(log.path(), options)
@@ -213,7 +187,7 @@ fn run(command: Command) -> u8 {
     :aboard(log, options) => aboard(log.path(), options.at)
     :watch(log) => {
       watch.run(log.path())
-      success
+      exit_codes.success
     }
     :check(log) => check(log.path())
     :drill(log, options) => run_drill(log.path(), options)
@@ -221,6 +195,6 @@ fn run(command: Command) -> u8 {
 }
 
 fn main() -> u8 {
-  command = command_line.read() catch e { return report_usage(e) }
-  run(command) catch e { io.report(failed, "harborlog: {e}") }
+  command = command_line.read() catch e { return own_output.report_usage(e) }
+  run(command) catch e { io.report(exit_codes.failed, "harborlog: {e}") }
 }

@@ -12,7 +12,7 @@ fn safe(text: Str) -> Text { printf.replace_control_chars(text) }
 
 pub fn to_the_second(moment: Moment) -> Text { time.Timestamp.of(moment).format_fixed(0) }
 
-fn span(position: Size, size: Size) -> Text {
+fn position_and_size(position: Size, size: Size) -> Text {
   "at byte {position} ({size.with_noun("byte", "bytes")})"
 }
 
@@ -20,8 +20,9 @@ fn span(position: Size, size: Size) -> Text {
 pub fn line(entry: Entry) -> Text {
   match entry.finding {
     :record(record) => fields(record).join("\t")
-    :fragment => "fragment {span(entry.position, entry.size)}: its writer never finished"
-    :damage => "DAMAGE {span(entry.position, entry.size)}: not a readable record"
+    :fragment =>
+      "fragment {position_and_size(entry.position, entry.size)}: its writer never finished"
+    :damage => "DAMAGE {position_and_size(entry.position, entry.size)}: not a readable record"
   }
 }
 
