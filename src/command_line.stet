@@ -1,7 +1,8 @@
 // The commands and their options. The comments on them are what `--help` prints.
 import cli
-import ./movements { Kind, NewId, NewName }
-import ./times { Span, Time, Typed }
+import ./movements { Kind }
+import ./new_movements { NewId, NewName }
+import ./times { Span, Time, TimeArgument }
 import ./verbatim { Verbatim }
 
 // Keeps the harbor's movements in one file, which many programs add to and follow at once.
@@ -20,7 +21,7 @@ pub data Add {
   ship: NewName,
   place: Verbatim?,  // the berth or the boarding ground
   remark: Verbatim?,
-  at: Recordable?,       // when it happened, such as 2025-03-04T03:10+01:00, if not just now
+  at: RecordableTime?,   // when it happened, such as 2025-03-04T03:10+01:00, if not just now
   ago: Span?,            // or how long ago it happened, such as 20m or 1h30m, up to 24h
   wait: Duration = 10s,  // how long to wait for other writers
   dribble: Duration?,    // for drills: write in parts, and pause this long after each
@@ -30,13 +31,13 @@ pub data Add {
 pub const text_options: [Str] = ["--id", "--pilot", "--ship", "--place", "--remark"]
 
 pub data Listing {
-  json: Bool,    // print each as a line of JSON, with its text exactly as it was given
-  from: Typed?,  // print just those from this time on, in order of time
-  to: Typed?,    // print just those before this time, in order of time
+  json: Bool,           // print each as a line of JSON, with its text exactly as it was given
+  from: TimeArgument?,  // print just those from this time on, in order of time
+  to: TimeArgument?,    // print just those before this time, in order of time
 }
 
 pub data Aboard {
-  at: Typed?,  // as it was at this time, such as 2025-03-04T03:10+01:00
+  at: TimeArgument?,  // as it was at this time, such as 2025-03-04T03:10+01:00
 }
 
 pub data Drill {
@@ -44,7 +45,7 @@ pub data Drill {
   writers: Positive = 4,      // how many to run at once
 }
 
-type Recordable = Typed
+type RecordableTime = TimeArgument
   where Time.of(it.moment) is not none, "is too far in the past or the future to be recorded"
 
 type Positive = Size where it >= 1

@@ -12,7 +12,7 @@ import ./movements { Movement, Record }
 import ./reader
 import ./report { Tally }
 import ./scan { Entry }
-import ./times { Time, Typed }
+import ./times { Time, TimeArgument }
 import ./writer
 
 pub fn add(log: Path, options: Add) -> u8 {
@@ -103,7 +103,7 @@ pub fn list(log: Path, options: Listing) -> u8 {
   exit_code
 }
 
-pub fn aboard(log: Path, at: Typed?) -> u8 {
+pub fn aboard(log: Path, at: TimeArgument?) -> u8 {
   // Nothing that happened later has any effect.
   claim before Board.apply(_, record) {
     if at is some(last) { record.time() <= last.moment }
@@ -121,7 +121,7 @@ pub fn aboard(log: Path, at: Typed?) -> u8 {
   exit_code
 }
 
-fn had_happened(record: Record, at: Typed?) -> Bool {
+fn had_happened(record: Record, at: TimeArgument?) -> Bool {
   if at is some(last) { record.time() <= last.moment } else { true }
 }
 

@@ -1,9 +1,11 @@
-// What a record says. Its payload is JSON, which escapes both of a frame's marks.
+// What a log may hold. A record that breaks a rule of these types is damage, so a stricter rule
+// here would lose movements from older logs. new_movements.stet has what `add` accepts.
+//
+// A record's payload is JSON, which escapes both of a frame's marks.
 import json { Json }
 import unicode
 import ./frame
 import ./times { Time }
-import ./verbatim { Verbatim }
 
 pub type Kind = boarding | berthing | departure
 
@@ -11,20 +13,7 @@ pub type Kind = boarding | berthing | departure
 pub type Id = Text where is_one_word(it), "has to be one word"
 pub type Name = Text where not unicode.trim(it).is_empty(), "can't be blank"
 
-// What `add` takes. A record's own types are looser, since a log may have been written with those.
-// A direction mark breaks both of an id's rules, and the first is the one that explains it.
-pub type NewId = Verbatim
-  where not it.text.char_list().any(c => unicode.is_default_ignorable(c)),
-    "can't have an invisible character",
-    is_one_word(it.text), "has to be one word"
-
-pub type NewName = Verbatim
-  where not unicode.trim(it.text).is_empty() and it.text.char_list().any(c => is_visible(c)),
-    "can't be blank"
-
-fn is_visible(c: Char) -> Bool { not c.is_space() and not unicode.is_default_ignorable(c) }
-
-fn is_one_word(text: Str) -> Bool {
+pub fn is_one_word(text: Str) -> Bool {
   not text.is_empty() and text.char_list().all(c => not c.is_space() and not c.is_unsafe_to_print())
 }
 
@@ -49,7 +38,8 @@ pub data Record { recorded: Moment, movement: Movement }
 
 pub Record is Json { is_saved = true }
 
-// A record as it was read before there was an `at`, when a member of that name was skipped.
+// Reads a record whose `at` isn't a time, as one from another program may be. It has no such field,
+// so that member is skipped, and the movement reads as having no given time.
 data UntimedRecord is Json { recorded: Moment, movement: UntimedMovement }
 
 data UntimedMovement {
@@ -94,7 +84,6 @@ spec fn says_only_untimed(payload: [u8], record: Record) -> Bool {
 pub fn decode(payload: [u8]) -> Record? {
   claim every record: Record { (result == record) == says(payload, record) }
 
-  // Another program may have used `at` for something other than a time, and its record still reads.
   text = try payload.utf8()
   record = json.try_decode<Record>(text) else (try json.try_decode<UntimedRecord>(text)).record()
 

@@ -23,16 +23,16 @@ pub fn Time.of(moment: Moment) -> Time? {
 pub fn Time.moment(self) -> Moment { @unix.moment() }
 
 // A TIME on the command line. Its offset can take it just outside the years that a record can hold.
-pub data Typed { moment: Moment }
+pub data TimeArgument { moment: Moment }
 
-pub Typed is Shown {
+pub TimeArgument is Shown {
   fn text(self) -> Text { "{Timestamp.of(@moment)}" }
 }
 
-pub Typed is FromText {
+pub TimeArgument is FromText {
   misfit = "has to be a real date and time with Z or an offset, as in 2025-03-04T03:10+01:00"
 
-  fn read(text: Str) -> Typed? { Typed { moment: try parse(text) } }
+  fn read(text: Str) -> TimeArgument? { TimeArgument { moment: try parse(text) } }
 }
 
 // This is stricter than RFC 3339, except that the seconds are optional.
