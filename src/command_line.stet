@@ -1,7 +1,7 @@
 // The commands and their options. The comments on them are what `--help` prints.
 import cli
-import ./movements { Kind }
-import ./new_movements { NewId, NewName }
+import ./movements { Kind, UntimedMovement }
+import ./new_movements { NewId, NewMovement, NewName, When }
 import ./times { Span, Time, TimeArgument }
 import ./verbatim { Verbatim }
 
@@ -75,6 +75,25 @@ pub fn Command.log(self) -> Path {
     :add(log, _) | :list(log, _) | :aboard(log, _) | :drill(log, _) => log.path()
     :watch(log) | :check(log) => log.path()
   }
+}
+
+pub fn Add.movement(self) -> NewMovement {
+  what = UntimedMovement {
+    id: @id.text,
+    kind: @kind,
+    pilot: @pilot.text,
+    ship: @ship.text,
+    place: @place?.text else "",
+    remark: @remark?.text else "",
+  }
+
+  NewMovement { what, when: @when() }
+}
+
+fn Add.when(self) -> When {
+  if @ago is some(span) { return :ago(span) }
+  given = @at else return :not_given
+  :at(Time.of(given.moment) else panic("a RecordableTime is one that a record can hold"))
 }
 
 pub fn Listing.has_period(self) -> Bool { @from is not none or @to is not none }

@@ -8,11 +8,11 @@ import ./drill
 import ./exit_codes
 import ./in_flight { Extent }
 import ./lock_holder
-import ./movements { Movement, Record }
+import ./movements { Record, UntimedMovement }
 import ./reader
 import ./report { Tally }
 import ./scan { Entry }
-import ./times { Time, TimeArgument }
+import ./times { TimeArgument }
 import ./writer
 
 pub fn add(log: Path, options: Add) -> u8 {
@@ -21,38 +21,31 @@ pub fn add(log: Path, options: Add) -> u8 {
   claim if result == exit_codes.success { writer.record returned _ }
 
   // What's recorded is what was typed, in the log that was named.
-  claim before writer.record(path, given, span, patience, _) {
+  claim before writer.record(path, given, patience, _) {
     path == log
-      and span == options.ago
       and patience == options.wait
-      and given == Movement {
+      and given.what == UntimedMovement {
         id: options.id.text,
         kind: options.kind,
         pilot: options.pilot.text,
         ship: options.ship.text,
         place: options.place?.text else "",
         remark: options.remark?.text else "",
-        at: given.at,
       }
-      and given.at?.moment().seconds() == options.at?.moment.seconds()
+      and match given.when {
+        :not_given => options.at is none and options.ago is none
+        :at(time) => options.at?.moment.seconds() == time.moment().seconds() and options.ago is none
+        :ago(span) => options.at is none and options.ago == span
+      }
   }
 
-  Add { kind, pilot, ship, place, remark, ago, wait, dribble, .. } = options
-  id = options.id.text
-  movement = Movement {
-    id,
-    kind,
-    pilot: pilot.text,
-    ship: ship.text,
-    place: place?.text else "",
-    remark: remark?.text else "",
-    at: if options.at is some(typed) { Time.of(typed.moment) } else { none },
-  }
+  movement = options.movement()
+  id = movement.what.id
 
   // Ctrl-Z is ignored, since it would suspend this writer with the lock in its hands.
   receipt = sockets.receive_signals(
     [:tstp],
-    _ => writer.record(log, movement, ago, wait, dribble),
+    _ => writer.record(log, movement, options.wait, options.dribble),
   ) catch e {
     return match e {
       writer.IdTaken(taken) => io.report(

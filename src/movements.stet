@@ -27,13 +27,6 @@ pub data Movement {
   at: Time? = none,  // when it happened, if that was given
 }
 
-// Whether a person can see all of its id, so as to type it again, and some of each name.
-pub spec fn Movement.is_legible(self) -> Bool {
-  @id.char_list().all(c => not unicode.is_default_ignorable(c))
-    and @pilot.char_list().any(c => not c.is_space() and not unicode.is_default_ignorable(c))
-    and @ship.char_list().any(c => not c.is_space() and not unicode.is_default_ignorable(c))
-}
-
 pub data Record { recorded: Moment, movement: Movement }
 
 pub Record is Json { is_saved = true }
@@ -42,7 +35,12 @@ pub Record is Json { is_saved = true }
 // so that member is skipped, and the movement reads as having no given time.
 data UntimedRecord is Json { recorded: Moment, movement: UntimedMovement }
 
-data UntimedMovement {
+fn UntimedRecord.record(self) -> Record {
+  Record { recorded: @recorded, movement: @movement.with_time(none) }
+}
+
+// All that a movement says but its time.
+pub data UntimedMovement {
   id: Id,
   kind: Kind,
   pilot: Name,
@@ -51,9 +49,9 @@ data UntimedMovement {
   remark: Text = "",
 }
 
-fn UntimedRecord.record(self) -> Record {
-  UntimedMovement { id, kind, pilot, ship, place, remark } = @movement
-  Record { recorded: @recorded, movement: Movement { id, kind, pilot, ship, place, remark } }
+pub fn UntimedMovement.with_time(self, at: Time?) -> Movement {
+  UntimedMovement { id, kind, pilot, ship, place, remark } = self
+  Movement { id, kind, pilot, ship, place, remark, at }
 }
 
 // When the movement happened, as far as the log knows, in whole seconds.

@@ -1,7 +1,8 @@
 // What `add` accepts. It's stricter than what a log may hold, which is in movements.stet, so a new
 // rule for what's typed belongs here.
 import unicode
-import ./movements { is_one_word }
+import ./movements { Record, UntimedMovement, is_one_word }
+import ./times { Span, Time }
 import ./verbatim { Verbatim }
 
 // Whoever retries has to type the id again, so they have to be able to see all of it.
@@ -16,3 +17,27 @@ pub type NewName = Verbatim
     "can't be blank"
 
 fn is_visible(c: Char) -> Bool { not c.is_space() and not unicode.is_default_ignorable(c) }
+
+// When a new movement happened, as it was given.
+pub type When = not_given | at(Time) | ago(Span)
+
+// A movement that's yet to be recorded, which is when a SPAN becomes a time.
+pub data NewMovement { what: UntimedMovement, when: When }
+
+// Whether a person can see all of its id, so as to type it again, and some of each name.
+pub spec fn NewMovement.is_legible(self) -> Bool {
+  @what.id.char_list().all(c => not unicode.is_default_ignorable(c))
+    and @what.pilot.char_list().any(c => not c.is_space() and not unicode.is_default_ignorable(c))
+    and @what.ship.char_list().any(c => not c.is_space() and not unicode.is_default_ignorable(c))
+}
+
+// Returns none if its SPAN leads to a time that no record can hold.
+pub fn NewMovement.recorded_at(self, recorded: Moment) -> Record? {
+  at: Time? = match @when {
+    :not_given => none
+    :at(time) => time
+    :ago(span) => try Time.of(recorded - span.minutes * 1m)
+  }
+
+  Record { recorded, movement: @what.with_time(at) }
+}

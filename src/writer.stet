@@ -5,10 +5,10 @@ import io
 import json
 import tasks
 import ./in_flight
-import ./movements { Movement, Record }
+import ./movements { Movement, Record, UntimedMovement }
+import ./new_movements { NewMovement, When }
 import ./pieces
 import ./scan
-import ./times { Span, Time }
 
 pub data Receipt { position: Size, was_there: Bool }
 
@@ -18,24 +18,21 @@ pub data IdTaken { position: Size }
 // The movement is new, and its time is later than the clock's.
 pub data InTheFuture { now: Moment }
 
-// Whether the record is of this movement, and has the time that `ago` gives it, if any.
-spec fn is_record_of(saved: Record, movement: Movement, ago: Span?) -> Bool {
-  span = ago else return saved.movement == movement
-  Movement { ..saved.movement, at: none } == movement
-    and saved.movement.at is some(at)
-    and saved.recorded.seconds() - at.moment().seconds() == span.minutes * 60
+// Whether the record is of this movement, with the time that it was given, if any.
+spec fn is_record_of(saved: Record, movement: NewMovement) -> Bool {
+  Movement { id, kind, pilot, ship, place, remark, at } = saved.movement
+  movement.what == UntimedMovement { id, kind, pilot, ship, place, remark }
+    and match movement.when {
+      :not_given => at is none
+      :at(given) => at == given
+      :ago(span) =>
+        at is some(time) and saved.recorded.seconds() - time.moment().seconds() == span.minutes * 60
+    }
 }
 
 // Returns once the movement is on the disk, whether this call put it there or an earlier one did.
-pub fn record(
-  path: Path,
-  movement: Movement,
-  ago: Span?,
-  wait: Duration,
-  dribble: Duration?,
-) -> Receipt {
+pub fn record(path: Path, movement: NewMovement, wait: Duration, dribble: Duration?) -> Receipt {
   proved require movement.is_legible()
-  proved require movement.at is none or ago is none
 
   // It succeeds only after a flush, and writes nothing after that flush.
   claim if succeeds { io.Appender.sync returned _ }
@@ -53,7 +50,7 @@ pub fn record(
 
   // It writes only if it has looked for the id during this turn, and not found it.
   claim io.open_appender.calls.size <= 1
-  claim before io.Appender.add(_, _) { find(id: movement.id) returned none }
+  claim before io.Appender.add(_, _) { find(id: movement.what.id) returned none }
 
   // The search is of the whole log, as it is during this turn.
   claim before find(file, size, _) {
@@ -78,7 +75,7 @@ pub fn record(
   claim before io.Appender.sync(turn) {
     (find returned some(_) and turn.added.is_empty())
       or any Record.framed(written) returned bytes {
-        is_record_of(written, movement, ago) and turn.added == bytes
+        is_record_of(written, movement) and turn.added == bytes
       }
   }
 
@@ -87,7 +84,7 @@ pub fn record(
 
   // With `ago`, the two times that a reader is shown differ by just that, to the second.
   claim before Record.framed(written) {
-    if ago is some(span) {
+    if movement.when is :ago(span) {
       written.recorded.round_down(1s) - written.time() == span.minutes * 1m
     }
   }
@@ -96,31 +93,34 @@ pub fn record(
   claim if succeeds {
     io.Appender.add returned _
       or add_slowly returned _
-      or any find(_, _, _) returned some(found) { is_record_of(found.record, movement, ago) }
+      or any find(_, _, _) returned some(found) { is_record_of(found.record, movement) }
   }
 
   // However late a retry comes, it isn't refused for the record that an earlier try wrote.
   claim if fails IdTaken(_) {
-    any find(_, _, _) returned some(found) { not is_record_of(found.record, movement, ago) }
+    any find(_, _, _) returned some(found) { not is_record_of(found.record, movement) }
   }
 
   // A turn would create the log, which a movement that's refused shouldn't.
-  if movement.at is not none and not io.exists(path) { _ = recorded_now(movement, ago) }
+  if movement.when is :at(_) and not io.exists(path) {
+    refuse_if_future(movement.when, Clock.now())
+  }
 
   // The turn isn't `append_only`, so it takes back its own bytes if the disk refuses them. Bytes
   // whose flush failed would still read back, and a retry would confirm what isn't on the disk.
   var turn = io.open_appender(path, wait: wait)
   sync_name_behind_link(path)
-  earlier = find(turn.file, turn.size, movement.id)
+  earlier = find(turn.file, turn.size, movement.what.id)
   position = earlier?.position else turn.size
   if earlier is some(found) {
-    // A retry comes later than the first try, so its `ago` counts back from when that was recorded.
-    if recorded_at(found.record.recorded, movement, ago) != found.record {
-      fail IdTaken { position }
-    }
+    // A retry comes later than the first try, so its SPAN counts back from when that was recorded.
+    if movement.recorded_at(found.record.recorded) != found.record { fail IdTaken { position } }
   } else {
     // Only a new movement is held to the clock, which may have been set back before a retry.
-    bytes = recorded_now(movement, ago).framed()
+    now = Clock.now()
+    refuse_if_future(movement.when, now)
+    new_record = movement.recorded_at(now) else panic("the clock is outside the years 0 to 9999")
+    bytes = new_record.framed()
     in_flight.mark(turn.file, position)
     if dribble is some(pause) { add_slowly(edit turn, bytes, pause) } else { turn.add(bytes) }
   }
@@ -130,16 +130,8 @@ pub fn record(
   Receipt { position, was_there: earlier is not none }
 }
 
-fn recorded_now(movement: Movement, ago: Span?) -> Record {
-  now = Clock.now()
-  if movement.at is some(at) and at.moment() > now { fail InTheFuture { now } }
-  recorded_at(now, movement, ago) else panic("the clock is outside the years 0 to 9999")
-}
-
-// Returns none if `ago` leads to a time that no record can hold.
-fn recorded_at(recorded: Moment, take movement: Movement, ago: Span?) -> Record? {
-  if ago is some(span) { movement.at = try Time.of(recorded - span.minutes * 1m) }
-  Record { recorded, movement }
+fn refuse_if_future(when: When, now: Moment) {
+  if when is :at(time) and time.moment() > now { fail InTheFuture { now } }
 }
 
 // A turn flushes the folder that `path` is in. If that's a link, the log's own name is in another.
