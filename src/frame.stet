@@ -7,9 +7,9 @@
 // payload can look like the start of another.
 //
 // The checksum would be enough to reject a bad frame. The size is there to tell a frame that a
-// killed writer never finished from one that was finished and later damaged. An unfinished frame
-// has no checksum to go by, so its payload has to be the beginning of some text.
+// killed writer never finished from one that was finished and later damaged.
 import crc
+import ./payload_text
 
 pub const start_mark: u8 = 0x1e
 pub const end_mark: u8 = '\n'
@@ -18,22 +18,14 @@ pub const header_size = 19
 // What some bytes between two boundaries turn out to be.
 pub type Verdict = whole | cut_short | damaged
 
-// JSON escapes control characters, except where it takes them for white space. Of those, LF is the
-// end mark. `add` writes no tab or CR, but another program may.
-fn is_control(byte: u8) -> Bool { byte < ' ' and byte is not '\t' | '\r' }
-
 pub spec fn fits(payload: [u8]) -> Bool {
-  payload.size <= 0xffff_ffff
-    and is_utf8(payload)
-    and every byte in payload { not is_control(byte) }
+  payload.size <= 0xffff_ffff and payload_text.is_valid(payload)
 }
 
 pub fn can_hold(payload: [u8]) -> Bool {
   claim result == fits(payload)
 
-  payload.size <= 0xffff_ffff
-    and payload.utf8() is not none
-    and payload.all(byte => not is_control(byte))
+  payload.size <= 0xffff_ffff and payload_text.can_be(payload)
 }
 
 fn is_hex_digit(byte: u8) -> Bool { byte is '0'..='9' | 'a'..='f' }
@@ -82,6 +74,7 @@ pub fn encode(payload: [u8]) -> List<u8> {
 
   // It reads back.
   claim is_intact(result) and result[header_size..result.size - 1] == payload
+  claim payload_of(result) == payload
 
   var frame: List<u8> = [start_mark]
   frame.extend(to_hex(u32(payload.size)))
@@ -106,30 +99,6 @@ spec fn begins_well(piece: [u8]) -> Bool {
   every at in 0..min(piece.size, header_size) { suits_header(at, piece[at]) }
 }
 
-// Whether a payload can have this byte after those three, the nearest of which is last.
-fn can_follow(third: u8, second: u8, first: u8, byte: u8) -> Bool {
-  is_inside_character = first >= 0xc0 or second >= 0xe0 or third >= 0xf0
-  if not is_inside_character {
-    return byte is 0..=0x7f | 0xc2..=0xf4 and not is_control(byte)
-  }
-
-  // UTF-8 has no overlong forms, no surrogates and nothing past U+10FFFF.
-  match first {
-    0xe0 => byte is 0xa0..=0xbf
-    0xed => byte is 0x80..=0x9f
-    0xf0 => byte is 0x90..=0xbf
-    0xf4 => byte is 0x80..=0x8f
-    else => byte is 0x80..=0xbf
-  }
-}
-
-// Whether the bytes after the header could be a payload's, as far as they go.
-spec fn goes_on_well(piece: [u8]) -> Bool {
-  every at in header_size..piece.size {
-    can_follow(piece[at - 3], piece[at - 2], piece[at - 1], piece[at])
-  }
-}
-
 pub spec fn is_intact(piece: [u8]) -> Bool {
   piece.size > header_size
     and begins_well(piece)
@@ -151,8 +120,9 @@ pub spec fn is_marked_once(bytes: [u8]) -> Bool {
 
 pub spec fn is_unfinished(piece: [u8]) -> Bool {
   begins_well(piece)
-    and goes_on_well(piece)
-    and (piece.size <= header_size or piece.size <= header_size + from_hex(piece[1..9]))
+    and (piece.size <= header_size
+      or (piece.size <= header_size + from_hex(piece[1..9])
+        and payload_text.is_valid_so_far(piece[header_size..])))
 }
 
 pub fn judge(piece: [u8]) -> Verdict {
@@ -170,19 +140,15 @@ pub fn judge(piece: [u8]) -> Verdict {
 
   if piece.size <= header_size { return :cut_short }
   full_size = header_size + from_hex(piece[1..9]) + 1
-  if piece[piece.size - 1] != end_mark {
-    for at in header_size..piece.size {
-      if not can_follow(piece[at - 3], piece[at - 2], piece[at - 1], piece[at]) { return :damaged }
+  if piece[piece.size - 1] == end_mark {
+    if piece.size == full_size and from_hex(piece[10..18]) == crc.crc32(0, payload_of(piece)) {
+      return :whole
     }
-
-    return if piece.size < full_size { :cut_short } else { :damaged }
+  } else if piece.size < full_size and payload_text.can_begin_with(piece[header_size..]) {
+    return :cut_short
   }
 
-  if piece.size == full_size and from_hex(piece[10..18]) == crc.crc32(0, payload_of(piece)) {
-    :whole
-  } else {
-    :damaged
-  }
+  :damaged
 }
 
 // The piece has to have been judged whole.
@@ -192,38 +158,15 @@ pub fn payload_of(piece: [u8]) -> [u8] {
   piece[header_size..piece.size - 1]
 }
 
-pub proof fn a_frame_reads_back(payload: [u8]) {
-  require fits(payload)
-
-  claim judge(encode(payload)) == :whole and payload_of(encode(payload)) == payload
-}
-
-spec fn follows_in(text: [u8], at: Int) -> Bool {
-  byte = text.get(at) else return false
-  can_follow(text.get(at - 3) else 0, text.get(at - 2) else 0, text.get(at - 1) else 0, byte)
-}
-
-// `can_follow` accepts all of UTF-8, as is shown a character at a time.
-proof fn utf8_can_follow(text: [u8], at: Int) {
-  require is_utf8(text), 0 <= at < text.size, not is_control(text[at])
-
-  claim follows_in(text, at)
-
-  spec width = utf8_width(text[0])
-  if at >= width { utf8_can_follow(text[width..], at - width) }
-}
-
 // Wherever a writer is killed, what it leaves is taken neither for a record nor for damage.
 pub proof fn a_killed_writer_leaves_a_fragment(payload: [u8], written: Size) {
   require fits(payload)
 
   claim if written < encode(payload).size { judge(encode(payload)[..written]) == :cut_short }
 
-  spec frame = encode(payload)
-  prove every at in header_size..frame.size - 1 {
-    can_follow(frame[at - 3], frame[at - 2], frame[at - 1], frame[at])
-  } by {
-    utf8_can_follow(payload, at - header_size)
+  if header_size <= written < encode(payload).size {
+    payload_text.valid_text_can_be_cut_anywhere(payload, written - header_size)
+    prove encode(payload)[..written][header_size..] == payload[..written - header_size]
   }
 }
 
