@@ -3,8 +3,9 @@ stet 55 sha384:26ddffcae810c9e652173bd82c143449b901fbec22662ef3d37be99e9c436ea6b
 // All that this program may access. If its code needs more, stet check says what to add.
 limits src/main.stet
   may edit args
-  // It reads only its log and /proc/locks, and asks where its two output streams lead. But `args`
-  // is empty on a wrong command line, when src/own_output has to ask that of the arguments too.
+  // `args` is empty if a command line is wrong or asks for help, and src/own_output then has to ask
+  // whether the output leads to a file that it names. A list here would deny that, and print the
+  // denial into the log. So src/main.stet claims that only the log and /proc/locks are read.
   may read anything
   may run /proc/self/exe add *
   nobody may use system.any_path

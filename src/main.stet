@@ -1,5 +1,7 @@
 // Runs the command that was given. The claims here are about all of the commands.
+import file_details
 import io
+import unix
 import ./command_line { Command }
 import ./commands
 import ./drill
@@ -19,7 +21,44 @@ claim never uses files except [
   drill.start_writer,
 ]
 
+// package.stet has to allow reading anything, so these are the only ways to a file. `run` says
+// which files the first three are given.
+claim never uses files except [
+  io.open,
+  io.read_text,
+  Watch.add,
+  // The limits on editing and running cover these.
+  io.open_appender,
+  io.save_new,
+  io.sync_parent,
+  drill.start_writer,
+  // These ask about a name, and open nothing.
+  io.exists,
+  io.stat,
+  io.is_same_file,
+  file_details.resolve_link,
+  // These take no name.
+  io.File.size,
+  io.File.stat,
+  io.File.read_exact,
+  io.File.read_with,
+  io.Appender.add,
+  io.Appender.sync,
+  Disk.lock,
+  Disk.is_locked,
+  Watch.open,
+  Watch.read,
+]
+
+// A claim can't write out a Path.
+fn list_of_locks() -> Path { "/proc/locks" }
+
 fn run(command: Command) -> u8 {
+  // It reads no file but its log and the system's list of locks.
+  claim before io.open(path) { path == command.log() }
+  claim before Watch.add(_, path) { path == command.log() }
+  claim before io.read_text(path, _) { path == list_of_locks() }
+
   // No command leaves out the log's end without saying where. `check` has that in its report, and a
   // drill reports a movement that it misses as lost.
   claim if succeeds and command is not :check(_) | :drill(_, _) {
@@ -44,6 +83,9 @@ fn run(command: Command) -> u8 {
 }
 
 fn main() -> u8 {
+  // A command line that's wrong, or asks for help, opens no file at all.
+  claim never uses files except [run, io.is_same_file]
+
   command = command_line.read() catch e { return own_output.report_usage(e) }
   run(command) catch e { io.report(exit_codes.failed, "harborlog: {e}") }
 }
