@@ -166,7 +166,6 @@ pub proof fn a_killed_writer_leaves_a_fragment(payload: [u8], written: Size) {
 
   if header_size <= written < encode(payload).size {
     payload_text.valid_text_can_be_cut_anywhere(payload, written - header_size)
-    prove encode(payload)[..written][header_size..] == payload[..written - header_size]
   }
 }
 

@@ -47,7 +47,6 @@ pub fn can_begin_with(text: [u8]) -> Bool {
 
   var three_back: u8 = 0, two_back: u8 = 0, one_back: u8 = 0
   for at, byte in text {
-    invariant every earlier in 0..at { follows_in(text, earlier) }
     invariant three_back == (text.get(at - 3) else 0)
     invariant two_back == (text.get(at - 2) else 0)
     invariant one_back == (text.get(at - 1) else 0)
